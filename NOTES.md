@@ -1,0 +1,20 @@
+# Notes
+
+## Open questions
+SPEC.md leaves these open. Each has the answer that the program uses until the owner gives another.
+
+- **How much is enough?** At least 2 rehearsals of the piece, and at least 75% of those that the singer was called to. Options change both.
+- **What is roster order?** Sopranos, altos, tenors and basses, each in the order that they came to the section. Leaving closes the gap, and a change of name moves nobody.
+- **Who has a mark at a section's rehearsal?** Everyone on the roster, as at any other. The marks of the sections that weren't called are ignored, so sitting in on another section earns nothing either.
+- **Is someone who joins under a former singer's name the same person?** Yes: they get their marks back, and aren't absent for the time away. A newcomer with that name has to be entered under a different one.
+- **May a line be dated before the one above it?** No, the register is refused. Nobody can tell whether the marks in between were written with that change or without it.
+- **What if the old reader disagrees about an evening?** No list is printed, and the evening is named.
+
+## Rules that must always hold
+1. A mark goes to the singer who held its position that evening.
+2. My marks follow me through changes of name or section.
+3. I'm never counted absent before I joined, or while I was away from the choir.
+4. I'm never counted absent from another section's rehearsal.
+5. An evening with the wrong number of marks counts neither for nor against anyone.
+6. I may sing a piece exactly when I've rehearsed it enough, and never if I haven't rehearsed it.
+7. The secretary never gets a list that rests on an evening which the old reader reads differently.
