@@ -1,0 +1,74 @@
+#!/usr/bin/env python3
+"""Tests the older Python writer, as a command."""
+import subprocess
+import sys
+import unittest
+from pathlib import Path
+
+LEGACY = Path(__file__).resolve().parent.parent / "legacy"
+sys.dont_write_bytecode = True
+sys.path.insert(0, str(LEGACY))
+from register_reader import Register, attendance
+
+REGISTER = Path("register")
+FOUNDERS = "2026-09-01 | join | Tom | tenor\n2026-09-01 | join | Sue | soprano\n"
+
+
+def start_writer(*arguments):
+    command = [sys.executable, "-B", LEGACY / "register_writer.py", REGISTER, *arguments]
+    return subprocess.Popen(command, stderr=subprocess.DEVNULL)
+
+
+def write(*arguments):
+    return start_writer(*arguments).wait()
+
+
+class WriterTest(unittest.TestCase):
+    def setUp(self):
+        REGISTER.write_text(FOUNDERS)
+
+    def test_it_starts_a_register(self):
+        REGISTER.unlink()
+        self.assertEqual(write("2026-09-01", "join", "Tom", "tenor"), 0)
+        self.assertEqual(write("2026-09-01", "join", "Sue", "soprano"), 0)
+        self.assertEqual(REGISTER.read_text(), FOUNDERS)
+
+    def test_names_become_marks_in_roster_order(self):
+        self.assertEqual(write("2026-09-07", "rehearsal", "tenor", "Gloria; Kyrie", "Tom"), 0)
+        added = "2026-09-07 | rehearsal | tenor | Gloria; Kyrie | AP\n"
+        self.assertEqual(REGISTER.read_text(), FOUNDERS + added)
+
+    def test_it_ends_an_unfinished_last_line(self):
+        REGISTER.write_text(FOUNDERS.rstrip())
+        self.assertEqual(write("2026-09-07", "leave", "Tom"), 0)
+        self.assertEqual(REGISTER.read_text(), FOUNDERS + "2026-09-07 | leave | Tom\n")
+
+    def test_a_mistake_adds_nothing(self):
+        for arguments in [
+            ("2026-08-31", "leave", "Tom"),
+            ("#2026-09-07", "leave", "Tom"),
+            ("2026-09-07", "leave", "Al"),
+            ("2026-09-07", "join", "Al | alto"),
+            ("2026-09-07", "leave", "Tom\n"),
+            ("2026-09-07", "rename", "Tom", "Sue"),
+            ("2026-09-07", "rehearsal", "all"),
+            ("2026-09-07", "rehearsal", "all", "Gloria", "Al"),
+        ]:
+            self.assertEqual(write(*arguments), 1, arguments)
+            self.assertEqual(REGISTER.read_text(), FOUNDERS)
+
+    def test_writers_at_the_same_time_keep_marks_with_their_singers(self):
+        writers = []
+        for number in range(10):
+            writers.append(start_writer("2026-09-07", "join", f"Alto {number}", "alto"))
+            writers.append(start_writer("2026-09-07", "rehearsal", "all", "Gloria", "Tom"))
+        self.assertEqual([writer.wait() for writer in writers], [0] * 20)
+
+        register = Register(REGISTER.read_text())
+        self.assertEqual((len(register.changes), len(register.rehearsals)), (12, 10))
+        for number in register.rehearsals:
+            rows = attendance(register.read_evening(number))
+            self.assertEqual([name for name, _, mark in rows if mark == "P"], ["Tom"])
+
+
+unittest.main()
