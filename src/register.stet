@@ -1,0 +1,103 @@
+// Reads the lines of a register. It doesn't look at whether a change fits the roster.
+import time { Date }
+
+// The cases are in roster order.
+pub type Section = soprano | alto | tenor | bass
+pub type Mark = present | absent
+
+pub type Change =
+  | join(name: Text, section: Section)
+  | leave(name: Text)
+  | move(name: Text, section: Section)
+  | rename(name: Text, new_name: Text)
+
+// `marks` is as it was written, so there may be too many or too few.
+pub data Rehearsal { called: List<Section>, pieces: List<Text>, marks: List<Mark> }
+pub type Event = change(Change) | rehearsal(Rehearsal)
+pub data Entry { line: Int, date: Date, event: Event }
+
+pub table Problem | message: Str {
+  bad_fields      | "expected join, leave, move, rename or rehearsal, with its fields"
+  bad_date        | "expected a date such as 2026-09-07"
+  bad_section     | "a section is soprano, alto, tenor or bass"
+  bad_mark        | "a mark is P or A"
+  empty_name      | "a name is empty"
+  out_of_order    | "the date is before the one above it"
+}
+
+pub data BadLine { line: Int, problem: Problem }
+
+const blanks = ascii_set(" \t\r")
+
+pub fn parse(text: Str) -> List<Entry> {
+  // No entry is dated before one above it.
+  claim if succeeds { in_date_order(result) }
+
+  var entries = List<Entry>()
+  for index, padded in text.trim_prefix("\u{feff}").lines() {
+    invariant in_date_order(entries)
+
+    line = index + 1
+    written = padded.trim_chars(blanks)
+    if written.is_empty() or written.starts_with("#") { continue }
+
+    entry = parse_entry(line, written) catch problem { fail BadLine { line, problem } }
+    if entries.last() is some(above) and entry.date < above.date {
+      fail BadLine { line, problem: :out_of_order }
+    }
+
+    entries.push(entry)
+  }
+
+  entries
+}
+
+pub spec fn in_date_order(entries: [Entry]) -> Bool {
+  every later in 0..entries.size {
+    every earlier in 0..later { entries[earlier].date <= entries[later].date }
+  }
+}
+
+fn parse_entry(line: Int, written: Str) -> Entry {
+  fields = written.split('|').map(field => field.trim_chars(blanks))
+  event: Event = match fields {
+    [_, "join", name, section] => :change(:join(parse_name(name), parse_section(section)))
+    [_, "leave", name] => :change(:leave(parse_name(name)))
+    [_, "move", name, section] => :change(:move(parse_name(name), parse_section(section)))
+    [_, "rename", name, new_name] => :change(:rename(parse_name(name), parse_name(new_name)))
+    [_, "rehearsal", called, pieces, marks] => :rehearsal(parse_rehearsal(called, pieces, marks))
+    else => fail Problem.bad_fields
+  }
+
+  date = Date.parse(fields[0]) else fail Problem.bad_date
+  Entry { line, date, event }
+}
+
+fn parse_name(field: Str) -> Text {
+  if field.is_empty() { fail Problem.empty_name }
+  field
+}
+
+fn parse_section(field: Str) -> Section { Section.from_name(field) else fail Problem.bad_section }
+
+fn parse_called(field: Str) -> List<Section> {
+  if field == "all" { return copy Section.all }
+  field.split(',').map(part => parse_section(part.trim_chars(blanks)))
+}
+
+fn parse_mark(letter: u8) -> Mark {
+  match letter {
+    'P' => :present
+    'A' => :absent
+    else => fail Problem.bad_mark
+  }
+}
+
+fn parse_rehearsal(called: Str, pieces: Str, marks: Str) -> Rehearsal {
+  titles: List<Text> = pieces.split(';').map(title => copy title.trim_chars(blanks))
+  Rehearsal {
+    called: parse_called(called),
+    pieces: titles.filter(title => not title.is_empty()),
+    marks: marks.bytes.map(parse_mark),
+  }
+}

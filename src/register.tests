@@ -1,0 +1,38 @@
+fn event_of(fields: Str) -> Event { parse("2026-09-07 | {fields}")[0].event }
+
+test "each kind of line is read" {
+  expect event_of("join | Ann Lee | alto") == :change(:join("Ann Lee", :alto))
+  expect event_of("leave|Zoë") == :change(:leave("Zoë"))
+  expect event_of("move | Ann | bass") == :change(:move("Ann", :bass))
+  expect event_of("rename | Ann | Bea") == :change(:rename("Ann", "Bea"))
+  expect event_of("rehearsal | tenor, bass | Ave verum; Gloria; | PA") == :rehearsal(Rehearsal {
+    called: [:tenor, :bass],
+    pieces: ["Ave verum", "Gloria"],
+    marks: [:present, :absent],
+  })
+
+  expect event_of("rehearsal | all | |")
+    == :rehearsal(Rehearsal { called: [:soprano, :alto, :tenor, :bass], pieces: [], marks: [] })
+}
+
+test "comments, blank lines, CR LF and a byte-order mark are skipped, and lines keep their numbers" {
+  entries = parse("\u{feff}# Autumn\r\n \r\n2026-09-07 | leave | Ann\r\n2026-09-07 | leave | Bea")
+  expect entries.map(entry => entry.line) == [3, 4]
+  expect entries[0].event == :change(:leave("Ann")) and "{entries[0].date}" == "2026-09-07"
+}
+
+test "a mistake is reported with its line" {
+  (written, problem) = each(
+    ("2026-09-07", Problem.bad_fields),
+    ("2026-09-07 | tea | Ann", Problem.bad_fields),
+    ("2026-09-07 | leave | Ann | alto", Problem.bad_fields),
+    ("2026-09-31 | leave | Ann", Problem.bad_date),
+    ("2026-09-07 | join | Ann | treble", Problem.bad_section),
+    ("2026-09-07 | rehearsal | | Gloria | P", Problem.bad_section),
+    ("2026-09-07 | rehearsal | all | Gloria | P?", Problem.bad_mark),
+    ("2026-09-07 | rename | Ann |", Problem.empty_name),
+    ("2026-08-31 | leave | Ann", Problem.out_of_order),
+  )
+  expect parse("2026-09-01 | join | Ann | alto\n{written}") fails BadLine(bad)
+    and bad == BadLine { line: 2, problem }
+}
