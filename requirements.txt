@@ -1,0 +1,2 @@
+# The older reader uses only Python's standard library.
+# files: legacy/register_reader.py
