@@ -62,7 +62,7 @@ fn difference(evening: Evening, reading: Reading) -> Difference? {
   none
 }
 
-pub fn Difference.description(self) -> Text {
+fn Difference.description(self) -> Text {
   match self {
     :date => "the date"
     :sections => "which sections were called"
@@ -70,5 +70,12 @@ pub fn Difference.description(self) -> Text {
     :marks => "the marks"
     :position(number) => "who held position {number}"
     :mark_count => "whether the number of marks is right"
+  }
+}
+
+pub fn CheckError.message(self) -> Text {
+  match self {
+    :differs(line, found) => "line {line}: the old reader disagrees about {found.description()}"
+    :refused(message) => "the old reader refused the register: {message}"
   }
 }
