@@ -1,0 +1,31 @@
+import ./history { History }
+import ./register
+
+test "the limits are met exactly, with no rounding" {
+  rule = Rule { minimum: 2, percent: 75 }
+  expect rule.verdict(0, 0) == :too_few and rule.verdict(1, 0) == :too_few
+  expect rule.verdict(2, 0) == :may_sing and rule.verdict(3, 1) == :may_sing
+  expect rule.verdict(2, 1) == :share_too_low and rule.verdict(749, 250) == :share_too_low
+  expect Rule { minimum: 1, percent: 0 }.verdict(1, 99) == :may_sing
+  expect Rule { minimum: 1, percent: 100 }.verdict(99, 1) == :share_too_low
+}
+
+const register_text = """
+  2026-09-07 | rehearsal | all | Kyrie; Gloria; kyrie |
+  2026-09-14 | rehearsal | all | GLORIA |
+  """
+
+// Shows each piece with the lines that it was rehearsed on.
+fn pieces_for(titles: [Text]) -> List<Text> {
+  pieces = programme(History.replay(register.parse(register_text)).evenings, titles)
+  pieces.map(piece => "{piece.title} {piece.evenings.map(evening => evening.line)}")
+}
+
+test "a piece counts once an evening, whatever its case" {
+  expect pieces_for([]) == ["Kyrie [1]", "Gloria [1, 2]"]
+}
+
+test "a programme keeps its own order, and has only pieces that were rehearsed" {
+  expect pieces_for(["gloria", "Kyrie"]) == ["Gloria [1, 2]", "Kyrie [1]"]
+  expect pieces_for(["Credo"]) fails NeverRehearsed { title: "Credo" }
+}
