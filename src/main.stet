@@ -1,21 +1,56 @@
+// choir list REGISTER [OPTIONS]
 // choir evening REGISTER DATE
 import cli
 import io
 import system
 import time { Date }
 import ./cross_check { CheckError }
+import ./eligibility { Minimum, NeverRehearsed, Percent, Rule }
 import ./history { BadChange, History }
 import ./register { BadLine }
 import ./report
 
 // Reads a choir's attendance register.
 type Command =
+  | list(register: cli.File, Concert)        // list who may sing each piece, with reasons
   | evening(register: cli.File, date: Date)  // show who held each position at a date's rehearsals
+
+data Concert {
+  date: Date?,            // use the roster of this day, and ignore later lines
+  since: Date?,           // ignore rehearsals before this day
+  pieces: List<Text>,     // list only this piece
+  minimum: Minimum = 2,   // how many rehearsals of a piece a singer needs
+  percent: Percent = 75,  // the share that they need of those they were called to
+}
 
 Command is cli.Cli
 
+Concert is cli.Cli {
+  date as "--concert DATE", since as "--since DATE", pieces as "--piece TITLE"
+}
+
 // The register has nothing on what the command line asked about.
 data NotFound { message: Text }
+
+fn list_concert(text: Str, concert: Concert) -> Text {
+  // The list is made only from evenings that passed the check against the old reader.
+  claim before eligibility.programme(counted, _) { cross_check.check(text, counted) returned _ }
+  claim before report.concert_list(counted, listed, _, _) {
+    any eligibility.programme(source, _) returned found { source == counted and found == listed }
+  }
+
+  var entries = register.parse(text)
+  if concert.date is some(last) { entries.retain(entry => entry.date <= last) }
+  history = History.replay(entries)
+  evenings =
+    history.evenings.filter(evening => concert.since is not some(first) or evening.date >= first)
+  cross_check.check(text, evenings)
+
+  pieces = eligibility.programme(evenings, concert.pieces)
+  if pieces.is_empty() { fail NotFound { message: "found no rehearsal of any piece" } }
+  rule = Rule { minimum: concert.minimum, percent: concert.percent }
+  report.concert_list(evenings, pieces, history.roster.singers(), rule)
+}
 
 fn show_evening(text: Str, date: Date) -> Text {
   evenings = History.replay(register.parse(text)).evenings.filter(evening => evening.date == date)
@@ -26,6 +61,7 @@ fn show_evening(text: Str, date: Date) -> Text {
 
 fn run(command: Command) -> Text {
   match command {
+    :list(file, concert) => list_concert(io.read_text(file.path()), concert)
     :evening(file, date) => show_evening(io.read_text(file.path()), date)
   }
 }
@@ -43,6 +79,7 @@ fn main() -> u8 {
       BadChange(bad) => report_error(1, "line {bad.line}: {bad.misfit.message}")
       io.Error(e) => report_error(2, "{e}")
       NotFound(e) => report_error(2, e.message)
+      NeverRehearsed(e) => report_error(2, "found no rehearsal of {e.title}")
       CheckError(e) => report_error(4, e.message())
     }
   }

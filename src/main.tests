@@ -16,6 +16,63 @@ fn refused(exit_code: u8, message: Str) -> CommandResult {
   CommandResult { exit_code, stderr: "choir: {message}\n" }
 }
 
+test "the list gives a reason for each singer and piece" with scenarios {
+  with_tool(() => {
+    expect run_command("list autumn") == printed("""
+      To sing a piece: at least 2 rehearsals of it, and 75% of those called to.
+
+      Ave verum: 4 of 5 may sing
+        yes  soprano  Eve Novak  attended 3 of 4; missed 2026-09-14
+        yes  alto     Bea Ortiz  attended 3 of 4; missed 2026-10-05
+        yes  alto     Ann Park   attended 4 of 4
+        yes  tenor    Finn Berg  attended 2 of 2; not in the choir for 2
+        no   bass     Dev Rao    attended 2 of 4, below 75%; missed 2026-09-07, 2026-10-12
+
+      Gloria: 2 of 5 may sing
+        yes  soprano  Eve Novak  attended 2 of 2; not called to 1
+        no   alto     Bea Ortiz  attended 1 of 2, needs at least 2; missed 2026-10-05; not called to 1
+        yes  alto     Ann Park   attended 2 of 2; not called to 1
+        no   tenor    Finn Berg  attended 1 of 1, needs at least 2; not in the choir for 2
+        no   bass     Dev Rao    attended 2 of 3, below 75%; missed 2026-09-07
+
+      Not counted for or against anyone:
+        2026-09-28 (line 12): 4 marks for 5 singers
+
+      Checked 6 evenings against the old reader.
+      """)
+  })
+}
+
+test "the options choose the dates, the pieces and how much is enough" with scenarios {
+  options = "--since 2026-09-14 --concert 2026-09-21 --piece gloria --minimum 1 --percent 100"
+  with_tool(() => {
+    expect run_command("list autumn {options}") == printed("""
+      To sing a piece: at least 1 rehearsal of it, and 100% of those called to.
+
+      Gloria: 2 of 5 may sing
+        no   soprano  Ann Lee     attended 0 of 0, needs at least 1; not called to 1
+        no   soprano  Eve Novak   attended 0 of 0, needs at least 1; not called to 1
+        no   alto     Bea Ortiz   attended 0 of 0, needs at least 1; not called to 1
+        yes  tenor    Carl Meyer  attended 1 of 1
+        yes  bass     Dev Rao     attended 1 of 1
+
+      Checked 2 evenings against the old reader.
+      """)
+  })
+}
+
+test "a list with nothing in it, or with a senseless rule, is refused" with scenarios {
+  with_tool(() => {
+    write_file("empty", "")
+    expect run_command("list empty") == refused(2, "found no rehearsal of any piece")
+    expect run_command("list autumn --since 9999-12-31")
+      == refused(2, "found no rehearsal of any piece")
+    expect run_command("list autumn --piece Credo") == refused(2, "found no rehearsal of Credo")
+    expect run_command("list autumn --minimum 0").exit_code == 2
+    expect run_command("list autumn --percent 101").exit_code == 2
+  })
+}
+
 test "an evening shows who held each position" with scenarios {
   with_tool(() => {
     expect run_command("evening autumn 2026-09-21") == printed("""
@@ -62,7 +119,7 @@ test "each refusal has its message and exit code" with scenarios {
 test "nothing is printed unless the old reader agrees" with scenarios {
   with_tool(() => {
     write_file("ancient", "0000-09-07 | rehearsal | all | Gloria |")
-    expect run_command("evening ancient 0000-09-07") == refused(
+    expect run_command(each("evening ancient 0000-09-07", "list ancient")) == refused(
       4,
       "the old reader refused the register: RegisterError: line 1: '0000-09-07' isn't a date",
     )
