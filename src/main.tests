@@ -125,3 +125,24 @@ test "nothing is printed unless the old reader agrees" with scenarios {
     )
   })
 }
+
+// Changes one byte of the example, or cuts it off there.
+test "whatever damaged register we accept, the old reader reads the same way" (
+  position: u16,
+  new_byte: u8?,
+) {
+  var bytes = copy autumn
+  index = Int(position) % bytes.size
+  if new_byte is some(byte) { bytes[index] = byte } else { bytes.truncate(index) }
+  text = bytes.utf8_lossy()
+  history = History.replay(register.parse(text)) catch _ { return }
+  cross_check.check(text, history.evenings)
+}
+
+test "the register's control characters don't reach the terminal" {
+  text = "2026-09-01|join|A\u{1b}[2J|alto\n2026-09-01|rehearsal|all|B\u{1b}[2J|P"
+  date = Date.parse("2026-09-01") else panic("that's a date")
+  output =
+    each(show_evening(text, date), list_concert(text, Concert { date, since: none, pieces: [] }))
+  expect output.count("\u{fffd}[2J") == 2 and not output.contains("\u{1b}")
+}
