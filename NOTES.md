@@ -18,3 +18,13 @@ SPEC.md leaves these open. Each has the answer that the program uses until the o
 5. An evening with the wrong number of marks counts neither for nor against anyone.
 6. I may sing a piece exactly when I've rehearsed it enough, and never if I haven't rehearsed it.
 7. The secretary never gets a list that rests on an evening which the old reader reads differently.
+
+## Other rules
+- Lines with the same date take effect from top to bottom, so someone who joins below a rehearsal has no mark in it.
+- Each rehearsal line counts, even if another has the same date and pieces.
+- Any mistake but the wrong number of marks, such as an unknown mark or name, refuses the whole register and names the line. Lines after `--concert` only have to be well formed and in date order.
+- Names have to match exactly, apart from spaces at either end. Nobody can be renamed to the name of a present or former singer, but a name that was given up by a change of name is free.
+- Titles that differ only in case are one piece, and a piece that's named twice in a rehearsal counts once.
+- Pieces are listed in the order of `--piece`, or else of their first rehearsal. A `--piece` that wasn't rehearsed in the dates is refused, since it's probably misspelled.
+- A piece that was rehearsed only on evenings with the wrong number of marks is listed, and nobody may sing it.
+- Singers who have left aren't listed.
