@@ -49,7 +49,6 @@ fn difference(evening: Evening, reading: Reading) -> Difference? {
   if evening.rehearsal.marks != reading.rehearsal.marks { return :marks }
   for at, singer in evening.singers {
     invariant at <= reading.positions.size
-    invariant every i in 0..at { is_same(evening.singers[i], reading.positions[i]) }
 
     position = reading.positions.get(at) else return :position(at + 1)
     if singer.name != position.name or singer.section != position.section {

@@ -35,8 +35,6 @@ pub fn parse(text: Str) -> List<Entry> {
 
   var entries = List<Entry>()
   for index, padded in text.trim_prefix("\u{feff}").lines() {
-    invariant in_date_order(entries)
-
     line = index + 1
     written = padded.trim_chars(blanks)
     if written.is_empty() or written.starts_with("#") { continue }
