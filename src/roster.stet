@@ -1,6 +1,7 @@
 // Who holds each position. A singer is known by a number that never changes, and their name and
 // section are only facts about them, which is how their marks follow them.
 import ./register { Change, Section }
+import ./rulebook { Choir, Member }
 
 // Singers are numbered from 0, in the order that they first joined.
 pub type SingerId = Size
@@ -42,14 +43,42 @@ spec fn without(seats: [Seat], at: Int) -> [Seat] {
   if 0 <= at < seats.size { seats[..at] + seats[at + 1..] } else { seats }
 }
 
+// The roster in the rulebook's terms. A singer's number is where their name is in `known`.
+pub spec fn Roster.choir(self) -> Choir {
+  Choir {
+    members: @seats.map(seat => Member { name: @names[seat.id], section: seat.section }),
+    known: @names,
+  }
+}
+
+// These are the choir's members in order, each with their own name, section and number.
+pub spec fn are_members(singers: [Singer], choir: Choir) -> Bool {
+  singers.size == choir.members.size and every at, singer in singers {
+    singer.name == choir.members[at].name
+      and singer.section == choir.members[at].section
+      and singer.id < choir.known.size
+      and choir.known[singer.id] == singer.name
+  }
+}
+
 pub fn Roster.new() -> Roster { Roster {} }
 
 // The members, in roster order.
 pub fn Roster.singers(self) -> List<Singer> {
+  claim are_members(result, @choir())
+
   @seats.map(seat => Singer { id: seat.id, name: @names[seat.id], section: seat.section })
 }
 
 pub fn Roster.apply(edit self, change: Change) {
+  claim succeeds == rulebook.fits((old self).choir(), change)
+  claim if succeeds { @choir() == rulebook.after((old self).choir(), change) }
+
+  // Every number still stands for the same singer, under their new name if they took one.
+  claim if succeeds {
+    every id, name in old @names { @names.get(id) == rulebook.name_after(change, name) }
+  }
+
   match change {
     :join(name, section) => @join(name, section)
     :leave(name) => @leave(name)

@@ -1,0 +1,63 @@
+// What a register means, in the terms of NOTES.md: names, sections and positions. Only claims use
+// this module. It shares no code with the program, and knows nothing of the numbers that the
+// program gives to singers.
+import ./register { Change, Section }
+
+pub data Member { name: Text, section: Section }
+
+// `members` is in roster order. `known` has the latest name of each present or former singer.
+pub spec data Choir { members: List<Member>, known: List<Text> }
+
+pub spec fn position(members: [Member], name: Text) -> Int? {
+  members.find_where(member => member.name == name)
+}
+
+// The newcomer goes to the end of their section.
+pub spec fn with_member(members: [Member], newcomer: Member) -> [Member] {
+  at = members.find_where(member => Int(member.section) > Int(newcomer.section)) else members.size
+  members[..at] + [newcomer] + members[at..]
+}
+
+// Those behind the singer close the gap.
+pub spec fn without_member(members: [Member], name: Text) -> [Member] {
+  at = position(members, name) else return members
+  members[..at] + members[at + 1..]
+}
+
+// What the singer who had this name is called after the change.
+pub spec fn name_after(change: Change, name: Text) -> Text {
+  if change is :rename(was, now) and was == name { now } else { name }
+}
+
+pub spec fn fits(choir: Choir, change: Change) -> Bool {
+  match change {
+    :join(name, _) => position(choir.members, name) is none
+    :leave(name) => position(choir.members, name) is not none
+    :move(name, section) =>
+      position(choir.members, name) is some(at) and choir.members[at].section != section
+    :rename(name, new_name) =>
+      position(choir.members, name) is not none and not choir.known.has(new_name)
+  }
+}
+
+pub spec fn members_after(members: [Member], change: Change) -> [Member] {
+  match change {
+    :join(name, section) => with_member(members, Member { name, section })
+    :leave(name) => without_member(members, name)
+    :move(name, section) => with_member(without_member(members, name), Member { name, section })
+    :rename(_, _) =>
+      members.map(member => Member { ..member, name: name_after(change, member.name) })
+  }
+}
+
+pub spec fn known_after(known: [Text], change: Change) -> [Text] {
+  match change {
+    :join(name, _) if not known.has(name) => known + [name]
+    :rename(_, _) => known.map(name => name_after(change, name))
+    else => known
+  }
+}
+
+pub spec fn after(choir: Choir, change: Change) -> Choir {
+  Choir { members: members_after(choir.members, change), known: known_after(choir.known, change) }
+}
