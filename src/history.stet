@@ -2,6 +2,7 @@
 import time { Date }
 import ./register { Entry, Rehearsal }
 import ./roster { Misfit, Roster, Singer }
+import ./rulebook
 
 // `singers` is the roster as it stood at that line, with the names and sections of that time.
 pub data Evening { line: Int, date: Date, rehearsal: Rehearsal, singers: List<Singer> }
@@ -25,9 +26,50 @@ pub spec fn has_each_once(singers: [Singer]) -> Bool {
 
 pub data BadChange { line: Int, misfit: Misfit }
 
+// The evening is the rehearsal at `entries[at]`, with the roster that the entries above it give.
+pub spec fn is_evening_at(entries: [Entry], at: Int, evening: Evening) -> Bool {
+  entries.get(at) is some(entry)
+    and entry.event is :rehearsal(rehearsal)
+    and evening.rehearsal == rehearsal
+    and evening.line == entry.line
+    and evening.date == entry.date
+    and roster.are_members(evening.singers, rulebook.choir_above(entries, at))
+}
+
+// There's one evening for each rehearsal among the first `count` entries, in order, and no other.
+pub spec fn are_evenings(entries: [Entry], count: Int, evenings: [Evening]) -> Bool {
+  if count <= 0 or count > entries.size { return evenings.size == 0 }
+  if entries[count - 1].event is :change(_) { return are_evenings(entries, count - 1, evenings) }
+  evenings.size > 0
+    and is_evening_at(entries, count - 1, evenings[evenings.size - 1])
+    and are_evenings(entries, count - 1, evenings[..evenings.size - 1])
+}
+
+pub spec fn History.is_replay_of(self, entries: [Entry]) -> Bool {
+  rulebook.all_fit(entries)
+    and @roster.choir() == rulebook.choir_above(entries, entries.size)
+    and are_evenings(entries, entries.size, @evenings)
+}
+
 pub fn History.replay(entries: [Entry]) -> History {
+  claim succeeds == rulebook.all_fit(entries)
+  claim if succeeds { result.is_replay_of(entries) }
+
+  // A refusal names the first change that doesn't fit.
+  claim if fails BadChange(bad) {
+    any at, entry in entries {
+      entry.line == bad.line
+        and not rulebook.fits_at(entries, at)
+        and every above in 0..at { rulebook.fits_at(entries, above) }
+    }
+  }
+
   var history = History { roster: Roster.new(), evenings: [] }
-  for entry in entries {
+  for at, entry in entries {
+    invariant every above in 0..at { rulebook.fits_at(entries, above) }
+    invariant history.roster.choir() == rulebook.choir_above(entries, at)
+    invariant are_evenings(entries, at, history.evenings)
+
     history.add(entry) catch misfit { fail BadChange { line: entry.line, misfit } }
   }
 

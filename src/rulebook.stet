@@ -1,7 +1,7 @@
 // What a register means, in the terms of NOTES.md: names, sections and positions. Only claims use
 // this module. It shares no code with the program, and knows nothing of the numbers that the
 // program gives to singers.
-import ./register { Change, Section }
+import ./register { Change, Entry, Section }
 
 pub data Member { name: Text, section: Section }
 
@@ -60,4 +60,21 @@ pub spec fn known_after(known: [Text], change: Change) -> [Text] {
 
 pub spec fn after(choir: Choir, change: Change) -> Choir {
   Choir { members: members_after(choir.members, change), known: known_after(choir.known, change) }
+}
+
+// The choir as the first `count` entries leave it.
+pub spec fn choir_above(entries: [Entry], count: Int) -> Choir {
+  if count <= 0 or count > entries.size { return Choir { members: [], known: [] } }
+  above = choir_above(entries, count - 1)
+  if entries[count - 1].event is :change(change) { after(above, change) } else { above }
+}
+
+pub spec fn fits_at(entries: [Entry], at: Int) -> Bool {
+  entries.get(at) is not some(entry)
+    or entry.event is not :change(change)
+    or fits(choir_above(entries, at), change)
+}
+
+pub spec fn all_fit(entries: [Entry]) -> Bool {
+  every at in 0..entries.size { fits_at(entries, at) }
 }
