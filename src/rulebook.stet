@@ -1,7 +1,7 @@
 // What a register means, in the terms of NOTES.md: names, sections and positions. Only claims use
 // this module. It shares no code with the program, and knows nothing of the numbers that the
 // program gives to singers.
-import ./register { Change, Entry, Section }
+import ./register { Change, Entry, Mark, Section }
 
 pub data Member { name: Text, section: Section }
 
@@ -77,4 +77,29 @@ pub spec fn fits_at(entries: [Entry], at: Int) -> Bool {
 
 pub spec fn all_fit(entries: [Entry]) -> Bool {
   every at in 0..entries.size { fits_at(entries, at) }
+}
+
+// What the singer who had this name just above `entries[at]` is called at the end of the register.
+pub spec fn final_name(entries: [Entry], at: Int, name: Text) -> Text {
+  decreases entries.size - at
+
+  entry = entries.get(at) else return name
+  final_name(
+    entries,
+    at + 1,
+    if entry.event is :change(change) { name_after(change, name) } else { name },
+  )
+}
+
+// `entries[at]` is a rehearsal with the right number of marks, and it has this mark for the singer
+// whose final name is `name`, whatever they were called then, in a section that was called.
+pub spec fn gives_mark(entries: [Entry], at: Int, name: Text, mark: Mark) -> Bool {
+  entry = entries.get(at) else return false
+  :rehearsal(rehearsal) = entry.event else return false
+  members = choir_above(entries, at).members
+  rehearsal.marks.size == members.size and any place, member in members {
+    final_name(entries, at, member.name) == name
+      and rehearsal.called.has(member.section)
+      and rehearsal.marks[place] == mark
+  }
 }

@@ -1,0 +1,83 @@
+// The inductions behind whole_register.stet.
+part of whole_register
+
+// A singer's place in `known`, which is their number, stays theirs to the end of the register.
+proof fn numbers_last(entries: [Entry], at: Int, id: Int) {
+  require 0 <= at <= entries.size, 0 <= id < choir_above(entries, at).known.size
+  decreases entries.size - at
+
+  claim choir_above(entries, entries.size).known.get(id)
+    == final_name(entries, at, choir_above(entries, at).known[id])
+
+  if at < entries.size { numbers_last(entries, at + 1, id) }
+}
+
+// Every member is known, and no name stands for two singers.
+spec fn is_sound(choir: Choir) -> Bool {
+  (every member in choir.members { choir.known.has(member.name) })
+    and (every j in 0..choir.members.size {
+      every i in 0..j { choir.members[i].name != choir.members[j].name }
+    })
+    and every j in 0..choir.known.size {
+      every i in 0..j { choir.known[i] != choir.known[j] }
+    }
+}
+
+proof fn stays_sound(choir: Choir, change: Change) {
+  require is_sound(choir), rulebook.fits(choir, change)
+
+  claim is_sound(rulebook.after(choir, change))
+}
+
+proof fn always_sound(entries: [Entry], at: Int) {
+  require rulebook.all_fit(entries), 0 <= at <= entries.size
+
+  claim is_sound(choir_above(entries, at))
+
+  if at > 0 {
+    always_sound(entries, at - 1)
+    prove rulebook.fits_at(entries, at - 1)
+    if entries[at - 1].event is :change(change) {
+      stays_sound(choir_above(entries, at - 1), change)
+    }
+  }
+}
+
+// Two singers never end up with one name.
+proof fn names_stay_apart(entries: [Entry], at: Int, a: Text, b: Text) {
+  require rulebook.all_fit(entries), 0 <= at <= entries.size, a != b
+  require choir_above(entries, at).known.has(a), choir_above(entries, at).known.has(b)
+
+  claim final_name(entries, at, a) != final_name(entries, at, b)
+
+  always_sound(entries, entries.size)
+  if choir_above(entries, at).known.find(a) is some(id) { numbers_last(entries, at, id) }
+  if choir_above(entries, at).known.find(b) is some(id) { numbers_last(entries, at, id) }
+}
+
+proof fn members_follow_their_lines(entries: [Entry], at: Int) {
+  require rulebook.all_fit(entries), 0 <= at <= entries.size
+
+  claim every member in choir_above(entries, at).members {
+    own_section(entries, at, final_name(entries, at, member.name)) == member.section
+  }
+
+  if at > 0 {
+    members_follow_their_lines(entries, at - 1)
+    always_sound(entries, at - 1)
+    always_sound(entries, at)
+    prove rulebook.fits_at(entries, at - 1)
+    if entries[at - 1].event is :change(:join(who, _))
+        | :change(:move(who, _))
+        | :change(:leave(who)) {
+      prove choir_above(entries, at).known.has(who)
+      prove every member in choir_above(entries, at).members {
+        if member.name != who {
+          final_name(entries, at, member.name) != final_name(entries, at, who)
+        }
+      } by {
+        names_stay_apart(entries, at, member.name, who)
+      }
+    }
+  }
+}
