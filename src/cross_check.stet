@@ -1,20 +1,54 @@
 // Checks our reading of each evening against the older Python reader's.
 import ./history { Evening }
 import ./old_reader { OldRegister, Position, Reading }
+import ./period { Period }
 import ./roster { Singer }
 
-pub type Difference = date | sections | pieces | marks | position(number: Int) | mark_count
+pub type Difference =
+  | existence
+  | date
+  | sections
+  | pieces
+  | marks
+  | position(number: Int)
+  | mark_count
 
 pub type CheckError = differs(line: Int, Difference) | refused(message: Text)
 
-// `evenings` have to come from `text`, which the old reader reads for itself.
-pub fn check(text: Str, evenings: [Evening]) {
+// Fails unless `evenings` are just what the old reader finds in `text` for that period.
+pub fn check(text: Str, period: Period, evenings: [Evening]) {
+  // The old reader is given this text and no other.
+  claim before OldRegister.open(given) { given == text }
+
+  // No rehearsal that it finds in the period is left out or repeated, and none is added.
+  claim if succeeds {
+    any OldRegister.rehearsal_lines(_) returned found {
+      evenings.map(evening => evening.line)
+        == found.filter(each => period.has(each.date)).map(each => each.line)
+    }
+  }
+
   claim if succeeds {
     every evening in evenings { check_evening(_, evening) returned _ }
   }
 
   old_register = OldRegister.open(text) catch e { fail CheckError.refused(e.message) }
+  found = old_register.rehearsal_lines().filter(each => period.has(each.date))
+  check_lines(evenings.map(evening => evening.line), found.map(each => each.line))
   for evening in evenings { check_evening(old_register, evening) }
+}
+
+// Names the first line that only one of the readers has.
+fn check_lines(ours: [Int], theirs: [Int]) {
+  claim succeeds == (ours == theirs)
+
+  for at in 0..max(ours.size, theirs.size) {
+    match (ours.get(at), theirs.get(at)) {
+      (some(a), some(b)) if a != b => fail CheckError.differs(min(a, b), :existence)
+      (some(line), none) | (none, some(line)) => fail CheckError.differs(line, :existence)
+      else => {}
+    }
+  }
 }
 
 fn check_evening(old_register: OldRegister, evening: Evening) {
@@ -63,6 +97,7 @@ fn difference(evening: Evening, reading: Reading) -> Difference? {
 
 fn Difference.description(self) -> Text {
   match self {
+    :existence => "whether it's a rehearsal in those dates"
     :date => "the date"
     :sections => "which sections were called"
     :pieces => "the pieces"

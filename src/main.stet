@@ -7,6 +7,7 @@ import time { Date }
 import ./cross_check { CheckError }
 import ./eligibility { Minimum, NeverRehearsed, Percent, Rule }
 import ./history { BadChange, History }
+import ./period { Period }
 import ./register { BadLine }
 import ./report
 
@@ -34,7 +35,7 @@ data NotFound { message: Text }
 
 fn list_concert(text: Str, concert: Concert) -> Text {
   // The list is made only from evenings that passed the check against the old reader.
-  claim before eligibility.programme(counted, _) { cross_check.check(text, counted) returned _ }
+  claim before eligibility.programme(counted, _) { cross_check.check(text, _, counted) returned _ }
   claim before report.concert_list(counted, listed, _, _) {
     any eligibility.programme(source, _) returned found { source == counted and found == listed }
   }
@@ -42,9 +43,9 @@ fn list_concert(text: Str, concert: Concert) -> Text {
   var entries = register.parse(text)
   if concert.date is some(last) { entries.retain(entry => entry.date <= last) }
   history = History.replay(entries)
-  evenings =
-    history.evenings.filter(evening => concert.since is not some(first) or evening.date >= first)
-  cross_check.check(text, evenings)
+  period = Period { first: concert.since, last: concert.date }
+  evenings = history.evenings.filter(evening => period.has(evening.date))
+  cross_check.check(text, period, evenings)
 
   pieces = eligibility.programme(evenings, concert.pieces)
   if pieces.is_empty() { fail NotFound { message: "found no rehearsal of any piece" } }
@@ -54,8 +55,8 @@ fn list_concert(text: Str, concert: Concert) -> Text {
 
 fn show_evening(text: Str, date: Date) -> Text {
   evenings = History.replay(register.parse(text)).evenings.filter(evening => evening.date == date)
+  cross_check.check(text, Period { first: date, last: date }, evenings)
   if evenings.is_empty() { fail NotFound { message: "there's no rehearsal on {date}" } }
-  cross_check.check(text, evenings)
   evenings.map(report.positions).join("\n")
 }
 

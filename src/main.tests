@@ -119,10 +119,13 @@ test "each refusal has its message and exit code" with scenarios {
 test "nothing is printed unless the old reader agrees" with scenarios {
   with_tool(() => {
     write_file("ancient", "0000-09-07 | rehearsal | all | Gloria |")
-    expect run_command(each("evening ancient 0000-09-07", "list ancient")) == refused(
-      4,
-      "the old reader refused the register: RegisterError: line 1: '0000-09-07' isn't a date",
+    expect run_command(
+      each("evening ancient 0000-09-07", "evening ancient 2026-09-07", "list ancient")
     )
+      == refused(
+        4,
+        "the old reader refused the register: RegisterError: line 1: '0000-09-07' isn't a date",
+      )
   })
 }
 
@@ -136,7 +139,7 @@ test "whatever damaged register we accept, the old reader reads the same way" (
   if new_byte is some(byte) { bytes[index] = byte } else { bytes.truncate(index) }
   text = bytes.utf8_lossy()
   history = History.replay(register.parse(text)) catch _ { return }
-  cross_check.check(text, history.evenings)
+  cross_check.check(text, Period {}, history.evenings)
 }
 
 test "the register's control characters don't reach the terminal" {

@@ -2,7 +2,7 @@
 from __future__ import annotations
 
 import register_reader
-from stet import Mark, Position, Reading, Rehearsal, Section
+from stet import Mark, Position, Reading, Rehearsal, RehearsalLine, Section
 
 MARKS = {register_reader.PRESENT: Mark.present, register_reader.ABSENT: Mark.absent}
 
@@ -14,6 +14,9 @@ class OldRegister:
     @staticmethod
     def open(text: str) -> OldRegister:
         return OldRegister(register_reader.Register(text))
+
+    def rehearsal_lines(self) -> list[RehearsalLine]:
+        return [RehearsalLine(line.number, line.date) for line in self.register.rehearsals.values()]
 
     def read_evening(self, line: int) -> Reading:
         evening = self.register.read_evening(line)

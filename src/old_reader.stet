@@ -5,6 +5,8 @@ import ./register { Rehearsal, Section }
 
 pub data Position { name: Text, section: Section }
 
+pub data RehearsalLine { line: Int, date: Date }
+
 // All that the old reader can say about one evening.
 pub data Reading {
   date: Date,
@@ -17,5 +19,6 @@ pub foreign type OldRegister
 
 pub port OldReader {
   OldRegister.open(text: Str) readonly -> OldRegister fails glue.LibraryError
+  OldRegister.rehearsal_lines(self) readonly -> List<RehearsalLine>
   OldRegister.read_evening(self, line: Int) readonly -> Reading fails glue.LibraryError
 }
