@@ -63,39 +63,68 @@ fn reason(standing: Standing, rule: Rule) -> Text {
   text
 }
 
-fn piece_list(piece: Piece, singers: [Singer], rule: Rule) -> Text {
-  var rows = List<List<Text>>(), eligible = 0
+fn answer_rows(piece: Piece, singers: [Singer], rule: Rule) -> List<List<Text>> {
+  // Each singer has one row, which has "yes" beside their name exactly when they may sing.
+  claim result.size == singers.size
+  claim every at, singer in singers {
+    standing = eligibility.standing(piece, singer, rule)
+    result[at] is [answer, section, name, why]
+      and answer == (if standing.verdict == :may_sing { "yes" } else { "no" })
+      and section == singer.section.name
+      and name == singer.name
+      and why == reason(standing, rule)
+  }
+
+  var rows = List<List<Text>>()
   for singer in singers {
     standing = eligibility.standing(piece, singer, rule)
-    may_sing = standing.verdict == :may_sing
-    if may_sing { eligible += 1 }
     rows.push([
-      if may_sing { "yes" } else { "no" },
+      if standing.verdict == :may_sing { "yes" } else { "no" },
       singer.section.name,
       singer.name,
       reason(standing, rule),
     ])
   }
 
-  title = printf.replace_control_chars(piece.title)
-  "{title}: {eligible} of {singers.size} may sing\n{indented_table(rows, [])}"
+  rows
+}
+
+fn piece_heading(title: Str, eligible: Size, singers: Size) -> Text {
+  "{printf.replace_control_chars(title)}: {eligible} of {singers} may sing\n"
+}
+
+fn piece_list(piece: Piece, singers: [Singer], rule: Rule) -> Text {
+  // The heading counts those who may sing, and the table below it is made from `answer_rows`.
+  spec may_sing =
+    singers.count(singer => eligibility.standing(piece, singer, rule).verdict == :may_sing)
+  claim result
+    == piece_heading(piece.title, may_sing, singers.size)
+      + indented_table(answer_rows(piece, singers, rule), [])
+
+  rows = answer_rows(piece, singers, rule)
+  eligible = rows.count(row => row[0] == "yes")
+  piece_heading(piece.title, eligible, singers.size) + indented_table(rows, [])
+}
+
+fn introduction(rule: Rule) -> Text {
+  needed = rule.minimum.with_noun("rehearsal")
+  "To sing a piece: at least {needed} of it, and {rule.percent}% of those called to.\n"
+}
+
+fn footnotes(evenings: [Evening]) -> Text {
+  checked = "Checked {evenings.size.with_noun("evening")} against the old reader.\n"
+  miscounted = evenings.filter(evening => evening.is_miscounted())
+  if miscounted.is_empty() { return checked }
+  lines = miscounted.map(evening => "  {evening.date} (line {evening.line}): {miscount(evening)}\n")
+  "Not counted for or against anyone:\n{lines.join("")}\n{checked}"
 }
 
 // `evenings` have all passed the check against the old reader, as the last line says.
 pub fn concert_list(evenings: [Evening], pieces: [Piece], singers: [Singer], rule: Rule) -> Text {
-  needed = rule.minimum.with_noun("rehearsal")
-  var parts: List<Text> = [
-    "To sing a piece: at least {needed} of it, and {rule.percent}% of those called to.\n",
-  ]
-  for piece in pieces { parts.push(piece_list(piece, singers, rule)) }
+  // Each piece's list is there in turn, for these singers and this rule, with nothing between.
+  spec lists = pieces.map(piece => piece_list(piece, singers, rule))
+  claim result == introduction(rule) + "\n" + lists.join("\n") + "\n" + footnotes(evenings)
 
-  miscounted = evenings.filter(evening => evening.is_miscounted())
-  if not miscounted.is_empty() {
-    lines =
-      miscounted.map(evening => "  {evening.date} (line {evening.line}): {miscount(evening)}\n")
-    parts.push("Not counted for or against anyone:\n{lines.join("")}")
-  }
-
-  parts.push("Checked {evenings.size.with_noun("evening")} against the old reader.\n")
-  parts.join("\n")
+  body = pieces.map(piece => piece_list(piece, singers, rule)).join("\n")
+  "{introduction(rule)}\n{body}\n{footnotes(evenings)}"
 }
