@@ -19,6 +19,10 @@ pub spec fn is_marked(evening: Evening, id: SingerId, mark: Mark) -> Bool {
   }
 }
 
+pub spec fn marked_dates(evenings: [Evening], id: SingerId, mark: Mark) -> [Date] {
+  evenings.filter(evening => is_marked(evening, id, mark)).map(evening => evening.date)
+}
+
 fn outcome(evening: Evening, id: SingerId) -> Outcome {
   claim if history.has_each_once(evening.singers) {
     (result == :attended) == is_marked(evening, id, :present)
@@ -38,6 +42,12 @@ pub fn tally(evenings: [Evening], id: SingerId) -> Tally {
   claim result.attended == evenings.count(evening => outcome(evening, id) == :attended)
   claim result.missed
     == evenings.filter(evening => outcome(evening, id) == :missed).map(evening => evening.date)
+
+  // Those are the evenings with the singer's own marks of present, and of absent.
+  claim if every evening in evenings { history.has_each_once(evening.singers) } {
+    result.attended == marked_dates(evenings, id, :present).size
+      and result.missed == marked_dates(evenings, id, :absent)
+  }
 
   var total = Tally { attended: 0, missed: [], not_member: 0, not_called: 0 }
   for evening in evenings {

@@ -1,9 +1,14 @@
 // Joins the roster's changes to the marks, to prove the rules for a whole register.
 part proofs/whole_register
 
+import time { Date }
+import unicode
 import ./attendance
+import ./eligibility { Piece, Rule }
 import ./history { Evening, History }
+import ./period { Period }
 import ./register { Change, Entry, Mark, Section }
+import ./roster { Singer }
 import ./rulebook { Choir, choir_above, final_name }
 
 // Rules 1 and 2. The marks that the program finds under a singer's number are the ones that the
@@ -11,7 +16,7 @@ import ./rulebook { Choir, choir_above, final_name }
 pub proof fn marks_follow_their_singer(
   entries: [Entry],
   replayed: History,
-  at: Size,
+  at: Int,
   evening: Evening,
   id: Size,
   mark: Mark,
@@ -51,4 +56,66 @@ pub proof fn only_called_members_are_marked(entries: [Entry], at: Size, name: Te
     and rehearsal.called.has(section)
 
   members_follow_their_lines(entries, at)
+}
+
+// The dates of the rehearsals among the first `count` entries that are in the period, have the
+// piece with this key, and give the singer this mark.
+pub spec fn dates_marked(
+  entries: [Entry],
+  count: Int,
+  period: Period,
+  key: Text,
+  name: Text,
+  mark: Mark,
+) -> [Date] {
+  if count <= 0 or count > entries.size { return [] }
+  entry = entries[count - 1]
+  earlier = dates_marked(entries, count - 1, period, key, name, mark)
+  counts = entry.event is :rehearsal(rehearsal)
+    and period.has(entry.date)
+    and eligibility.includes(rehearsal.pieces, key)
+    and rulebook.gives_mark(entries, count - 1, name, mark)
+  if counts { earlier + [entry.date] } else { earlier }
+}
+
+// Rule 6, from the register's lines alone.
+pub spec fn has_rehearsed_enough(
+  entries: [Entry],
+  period: Period,
+  key: Text,
+  name: Text,
+  rule: Rule,
+) -> Bool {
+  attended = dates_marked(entries, entries.size, period, key, name, :present).size
+  missed = dates_marked(entries, entries.size, period, key, name, :absent).size
+  attended >= rule.minimum and 100 * attended >= rule.percent * (attended + missed)
+}
+
+// Rules 1 to 6 together. A singer's standing has the rehearsals that the register's lines say they
+// attended and missed, and the verdict that follows from those.
+pub proof fn standing_is_true(
+  entries: [Entry],
+  replayed: History,
+  period: Period,
+  piece: Piece,
+  singer: Singer,
+  rule: Rule,
+) {
+  spec key = unicode.name_key(piece.title)
+
+  require replayed.is_replay_of(entries), replayed.roster.names.get(singer.id) == singer.name
+  require piece.evenings
+    == eligibility.evenings_of(replayed.evenings.filter(evening => period.has(evening.date)), key)
+
+  spec standing = eligibility.standing(piece, singer, rule)
+  claim standing.tally.attended
+    == dates_marked(entries, entries.size, period, key, singer.name, :present).size
+  claim standing.tally.missed
+    == dates_marked(entries, entries.size, period, key, singer.name, :absent)
+  claim (standing.verdict == :may_sing)
+    == has_rehearsed_enough(entries, period, key, singer.name, rule)
+
+  prove every evening in piece.evenings { history.has_each_once(evening.singers) }
+  dates_agree(entries, replayed, entries.size, replayed.evenings, period, key, singer.id, :present)
+  dates_agree(entries, replayed, entries.size, replayed.evenings, period, key, singer.id, :absent)
 }

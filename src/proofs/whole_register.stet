@@ -81,3 +81,32 @@ proof fn members_follow_their_lines(entries: [Entry], at: Int) {
     }
   }
 }
+
+proof fn dates_agree(
+  entries: [Entry],
+  replayed: History,
+  count: Int,
+  evenings: [Evening],
+  period: Period,
+  key: Text,
+  id: Size,
+  mark: Mark,
+) {
+  require replayed.is_replay_of(entries), id < replayed.roster.names.size
+  require 0 <= count <= entries.size, history.are_evenings(entries, count, evenings)
+
+  spec chosen = eligibility.evenings_of(evenings.filter(evening => period.has(evening.date)), key)
+  claim attendance.marked_dates(chosen, id, mark)
+    == dates_marked(entries, count, period, key, replayed.roster.names[id], mark)
+
+  if count > 0 {
+    if entries[count - 1].event is :change(_) {
+      dates_agree(entries, replayed, count - 1, evenings, period, key, id, mark)
+    } else {
+      last = evenings.size - 1
+      dates_agree(entries, replayed, count - 1, evenings[..last], period, key, id, mark)
+      marks_follow_their_singer(entries, replayed, count - 1, evenings[last], id, mark)
+      prove evenings == evenings[..last] + [evenings[last]]
+    }
+  }
+}
