@@ -8,8 +8,9 @@ import ./cross_check { CheckError }
 import ./eligibility { Minimum, NeverRehearsed, Percent, Rule }
 import ./history { BadChange, History }
 import ./period { Period }
-import ./register { BadLine }
+import ./register { BadLine, Entry }
 import ./report
+import ./whole_register
 
 // Reads a choir's attendance register.
 type Command =
@@ -30,30 +31,80 @@ Concert is cli.Cli {
   date as "--concert DATE", since as "--since DATE", pieces as "--piece TITLE"
 }
 
+// Rule 7. Apart from help, all that's printed is a command's answer, once the check has passed.
+claim before io.write_stdout(output) {
+  cross_check.check returned _ and any run(_) returned answer { output == answer.bytes }
+}
+
+claim never uses Stdout except [io.write_stdout, cli.read, cli.report]
+
 // The register has nothing on what the command line asked about.
 data NotFound { message: Text }
 
+fn Concert.period(self) -> Period {
+  claim result.first == @since and result.last == @date
+
+  Period { first: @since, last: @date }
+}
+
+spec fn up_to(entries: [Entry], last: Date?) -> [Entry] {
+  entries.filter(entry => last is not some(date) or entry.date <= date)
+}
+
 fn list_concert(text: Str, concert: Concert) -> Text {
   // The list is made only from evenings that passed the check against the old reader.
-  claim before eligibility.programme(counted, _) { cross_check.check(text, _, counted) returned _ }
+  claim before eligibility.programme(counted, titles) {
+    titles == concert.pieces and any cross_check.check(source, period, checked) returned _ {
+      source == text and period == concert.period() and checked == counted
+    }
+  }
+
   claim before report.concert_list(counted, listed, _, _) {
     any eligibility.programme(source, _) returned found { source == counted and found == listed }
+  }
+
+  // It's for the roster of the concert's day, with the limits that were asked for, and each verdict
+  // is the one that the register's lines give.
+  claim before report.concert_list(_, pieces, singers, rule) {
+    rule.minimum == concert.minimum
+      and rule.percent == concert.percent
+      and register.parse(text) returns parsed
+      and whole_register.is_true_list(
+        up_to(parsed, concert.date),
+        concert.period(),
+        pieces,
+        singers,
+        rule,
+      )
+  }
+
+  claim if succeeds {
+    any report.concert_list(_, _, _, _) returned list { result == list }
   }
 
   var entries = register.parse(text)
   if concert.date is some(last) { entries.retain(entry => entry.date <= last) }
   history = History.replay(entries)
-  period = Period { first: concert.since, last: concert.date }
+  period = concert.period()
   evenings = history.evenings.filter(evening => period.has(evening.date))
   cross_check.check(text, period, evenings)
 
   pieces = eligibility.programme(evenings, concert.pieces)
   if pieces.is_empty() { fail NotFound { message: "found no rehearsal of any piece" } }
   rule = Rule { minimum: concert.minimum, percent: concert.percent }
-  report.concert_list(evenings, pieces, history.roster.singers(), rule)
+  singers = history.roster.singers()
+  proof whole_register.list_is_true(entries, history, period, pieces, singers, rule)
+  report.concert_list(evenings, pieces, singers, rule)
 }
 
 fn show_evening(text: Str, date: Date) -> Text {
+  // Only evenings that passed the check against the old reader are shown.
+  claim before report.positions(shown) {
+    any cross_check.check(source, period, checked) returned _ {
+      source == text and period == Period { first: date, last: date } and checked.has(shown)
+    }
+  }
+
   evenings = History.replay(register.parse(text)).evenings.filter(evening => evening.date == date)
   cross_check.check(text, Period { first: date, last: date }, evenings)
   if evenings.is_empty() { fail NotFound { message: "there's no rehearsal on {date}" } }
@@ -61,6 +112,13 @@ fn show_evening(text: Str, date: Date) -> Text {
 }
 
 fn run(command: Command) -> Text {
+  // The answer to `list` is the list for the text that was read and the options that were given.
+  claim if succeeds and command is :list(_, asked) {
+    any list_concert(text, concert) returned list {
+      result == list and concert == asked and any io.read_text(_, _) returned read { read == text }
+    }
+  }
+
   match command {
     :list(file, concert) => list_concert(io.read_text(file.path()), concert)
     :evening(file, date) => show_evening(io.read_text(file.path()), date)

@@ -4,7 +4,7 @@ part proofs/whole_register
 import time { Date }
 import unicode
 import ./attendance
-import ./eligibility { Piece, Rule }
+import ./eligibility { Piece, Rule, Standing }
 import ./history { Evening, History }
 import ./period { Period }
 import ./register { Change, Entry, Mark, Section }
@@ -78,44 +78,73 @@ pub spec fn dates_marked(
   if counts { earlier + [entry.date] } else { earlier }
 }
 
-// Rule 6, from the register's lines alone.
-pub spec fn has_rehearsed_enough(
+// The standing has the rehearsals that the register's lines say the singer attended and missed, and
+// they may sing exactly when those reach both limits.
+pub spec fn is_true_standing(
   entries: [Entry],
   period: Period,
   key: Text,
   name: Text,
   rule: Rule,
+  standing: Standing,
 ) -> Bool {
   attended = dates_marked(entries, entries.size, period, key, name, :present).size
-  missed = dates_marked(entries, entries.size, period, key, name, :absent).size
-  attended >= rule.minimum and 100 * attended >= rule.percent * (attended + missed)
+  missed = dates_marked(entries, entries.size, period, key, name, :absent)
+  is_enough = attended >= rule.minimum and 100 * attended >= rule.percent * (attended + missed.size)
+  standing.tally.attended == attended
+    and standing.tally.missed == missed
+    and (standing.verdict == :may_sing) == is_enough
 }
 
-// Rules 1 to 6 together. A singer's standing has the rehearsals that the register's lines say they
-// attended and missed, and the verdict that follows from those.
-pub proof fn standing_is_true(
+// The singers are the roster at the end of the entries, and each has a true standing for each
+// piece.
+pub spec fn is_true_list(
+  entries: [Entry],
+  period: Period,
+  pieces: [Piece],
+  singers: [Singer],
+  rule: Rule,
+) -> Bool {
+  roster.are_members(singers, choir_above(entries, entries.size)) and every piece in pieces {
+    every singer in singers {
+      if unicode.name_key(piece.title) returns key
+          and eligibility.standing(piece, singer, rule) returns standing {
+        is_true_standing(entries, period, key, singer.name, rule, standing)
+      }
+    }
+  }
+}
+
+// Rules 1, 2, 5 and 6, for a whole list.
+pub proof fn list_is_true(
   entries: [Entry],
   replayed: History,
   period: Period,
-  piece: Piece,
-  singer: Singer,
+  pieces: [Piece],
+  singers: [Singer],
   rule: Rule,
 ) {
-  spec key = unicode.name_key(piece.title)
+  spec evenings = replayed.evenings.filter(evening => period.has(evening.date))
 
-  require replayed.is_replay_of(entries), replayed.roster.names.get(singer.id) == singer.name
-  require piece.evenings
-    == eligibility.evenings_of(replayed.evenings.filter(evening => period.has(evening.date)), key)
+  require replayed.is_replay_of(entries), roster.are_members(singers, replayed.roster.choir())
+  require every piece in pieces {
+    if unicode.name_key(piece.title) returns key {
+      piece.evenings == eligibility.evenings_of(evenings, key)
+    }
+  }
 
-  spec standing = eligibility.standing(piece, singer, rule)
-  claim standing.tally.attended
-    == dates_marked(entries, entries.size, period, key, singer.name, :present).size
-  claim standing.tally.missed
-    == dates_marked(entries, entries.size, period, key, singer.name, :absent)
-  claim (standing.verdict == :may_sing)
-    == has_rehearsed_enough(entries, period, key, singer.name, rule)
+  claim is_true_list(entries, period, pieces, singers, rule)
 
-  prove every evening in piece.evenings { history.has_each_once(evening.singers) }
-  dates_agree(entries, replayed, entries.size, replayed.evenings, period, key, singer.id, :present)
-  dates_agree(entries, replayed, entries.size, replayed.evenings, period, key, singer.id, :absent)
+  prove every piece in pieces {
+    every singer in singers {
+      if unicode.name_key(piece.title) returns key
+          and eligibility.standing(piece, singer, rule) returns standing {
+        is_true_standing(entries, period, key, singer.name, rule, standing)
+      }
+    }
+  } by {
+    if unicode.name_key(piece.title) returns key {
+      standing_is_true(entries, replayed, period, key, piece, singer, rule)
+    }
+  }
 }

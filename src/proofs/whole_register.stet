@@ -110,3 +110,26 @@ proof fn dates_agree(
     }
   }
 }
+
+proof fn standing_is_true(
+  entries: [Entry],
+  replayed: History,
+  period: Period,
+  key: Text,
+  piece: Piece,
+  singer: Singer,
+  rule: Rule,
+) {
+  spec evenings = replayed.evenings.filter(evening => period.has(evening.date))
+
+  require replayed.is_replay_of(entries), replayed.roster.names.get(singer.id) == singer.name
+  require piece.evenings == eligibility.evenings_of(evenings, key)
+
+  claim if eligibility.standing(piece, singer, rule) returns standing {
+    is_true_standing(entries, period, key, singer.name, rule, standing)
+  }
+
+  prove every evening in piece.evenings { history.has_each_once(evening.singers) }
+  dates_agree(entries, replayed, entries.size, replayed.evenings, period, key, singer.id, :present)
+  dates_agree(entries, replayed, entries.size, replayed.evenings, period, key, singer.id, :absent)
+}
