@@ -29,12 +29,26 @@ pub data BadLine { line: Int, problem: Problem }
 
 const blanks = ascii_set(" \t\r")
 
+fn lines_of(text: Str) -> List<Str> { text.trim_prefix("\u{feff}").lines() }
+
+// Only a blank line or a comment says nothing.
+spec fn is_written(line: Str) -> Bool {
+  line.trim_chars(blanks).first() is some(first) and first != '#'
+}
+
 pub fn parse(text: Str) -> List<Entry> {
   // No entry is dated before one above it.
   claim if succeeds { in_date_order(result) }
 
+  // Each line that says something gives one entry, in order. None is skipped or read twice.
+  spec lines = lines_of(text)
+  claim if succeeds {
+    result.map(entry => entry.line - 1)
+      == range_list(0, lines.size).filter(index => is_written(lines[index]))
+  }
+
   var entries = List<Entry>()
-  for index, padded in text.trim_prefix("\u{feff}").lines() {
+  for index, padded in lines_of(text) {
     line = index + 1
     written = padded.trim_chars(blanks)
     if written.is_empty() or written.starts_with("#") { continue }
