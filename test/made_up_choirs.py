@@ -1,5 +1,5 @@
 #!/usr/bin/env python3
-"""Makes up choirs, and compares the built program's whole list with what really happened.
+"""Makes up choirs, and compares the built program's whole output with what really happened.
 
 The model keeps each person's record on the person, and never reads a mark back.
 """
@@ -9,7 +9,7 @@ import random
 import re
 import subprocess
 import sys
-from collections import defaultdict
+from collections import Counter, defaultdict, namedtuple
 from fractions import Fraction
 from pathlib import Path
 
@@ -18,6 +18,12 @@ sys.path.insert(0, str(Path(__file__).resolve().parent.parent / "legacy"))
 import register_writer
 
 SECTIONS = ["soprano", "alto", "tenor", "bass"]
+
+# `miscount` is None unless the number of marks is wrong. `shown` is what `evening` should print.
+Evening = namedtuple("Evening", "date line titles miscount shown")
+
+# The options of `list`. A date may be None, and `titles` empty.
+Request = namedtuple("Request", "since concert titles minimum percent")
 
 
 class Person:
@@ -30,9 +36,7 @@ class Choir:
     def __init__(self, rng, names, pieces, uses_writer):
         self.rng, self.names, self.pieces, self.uses_writer = rng, names, pieces, uses_writer
         self.date = datetime.date(1990, 1, 1)
-        self.lines, self.people, self.spoiled = [], [], []
-        self.evening_count = 0
-        self.counted = {}  # How many evenings count for each piece, in order of first rehearsal.
+        self.lines, self.people, self.evenings = [], [], []
 
     def members(self):
         members = [person for person in self.people if person.section]
@@ -68,26 +72,29 @@ class Choir:
     def rehearse(self):
         rng, members = self.rng, self.members()
         called = rng.choice([SECTIONS, rng.sample(SECTIONS, rng.randint(1, 3))])
-        pieces = rng.sample(self.pieces, rng.randint(1, 3))
+        titles = [respell(rng, piece) for piece in rng.choices(self.pieces, k=rng.choice([0, 1, 2, 2, 3, 4]))]
         came = [rng.random() < 0.75 for _ in members]
-        fields = ["rehearsal", "all" if called == SECTIONS else ",".join(called), ";".join(pieces)]
+        fields = ["rehearsal", "all" if called == SECTIONS else ",".join(called), ";".join(titles)]
         marks = "".join("P" if was_there else "A" for was_there in came)
-        is_spoiled = rng.random() < 0.15
-        if is_spoiled:
+        miscount = None
+        if rng.random() < 0.15:
             marks = marks[1:] if marks and rng.random() < 0.5 else marks + rng.choice("PA")
-            sizes = f"{plural(len(marks), 'mark')} for {plural(len(members), 'singer')}"
-            self.spoiled.append(f"{self.date} (line {len(self.lines) + 1}): {sizes}")
-        if self.uses_writer and not is_spoiled:
+            miscount = f"{plural(len(marks), 'mark')} for {plural(len(members), 'singer')}"
+        if self.uses_writer and not miscount:
             self.write(*fields, *[person.name for person, was_there in zip(members, came) if was_there])
         else:
             self.write_by_hand(*fields, marks)
 
-        self.evening_count += 1
-        for piece in pieces:
-            self.counted[piece] = self.counted.get(piece, 0) + (not is_spoiled)
-            for person, was_there in [] if is_spoiled else zip(members, came):
-                what = "not called" if person.section not in called else "came" if was_there else "missed"
-                person.record[piece].append((str(self.date), what))
+        who = "all sections" if called == SECTIONS else ", ".join(called)
+        shown = [f"{self.date} (line {len(self.lines)}), {who}: {'; '.join(titles) or 'no pieces'}"]
+        if miscount:
+            shown.append(f"Not counted: {miscount}")
+        for position, (person, was_there) in enumerate(zip(members, came), 1):
+            what = "not called" if person.section not in called else "present" if was_there else "absent"
+            shown.append(f"{position} {person.section} {person.name}" + ("" if miscount else f" {what}"))
+            for piece in [] if miscount else {title.lower() for title in titles}:
+                person.record[piece].append((self.date, what))
+        self.evenings.append(Evening(self.date, len(self.lines), titles, miscount, shown))
 
     def live(self, steps):
         for _ in range(steps):
@@ -95,10 +102,12 @@ class Choir:
             self.rng.choice([self.change, self.rehearse])()
         self.rehearse()
 
-    def row(self, person, piece, minimum, percent):
-        record = person.record[piece]
+    def row(self, person, piece, evening_count, request):
+        minimum, percent = request.minimum, request.percent
+        record = [(date, what) for date, what in person.record[piece] if is_since(date, request)]
         came, missed, not_called = (
-            [date for date, what in record if what == kind] for kind in ["came", "missed", "not called"]
+            [str(date) for date, what in record if what == kind]
+            for kind in ["present", "absent", "not called"]
         )
         objection = ""
         if len(came) < minimum:
@@ -109,46 +118,99 @@ class Choir:
         row += f" attended {len(came)} of {len(came + missed)}{objection}"
         if missed:
             row += f"; missed {', '.join(missed)}"
-        if away := self.counted[piece] - len(record):
+        if away := evening_count - len(record):
             row += f"; not in the choir for {away}"
         return row + (f"; not called to {len(not_called)}" if not_called else "")
 
-    def expected(self, minimum, percent):
-        needed = plural(minimum, "rehearsal")
-        lines = [f"To sing a piece: at least {needed} of it, and {percent}% of those called to."]
-        for piece in self.counted:
-            rows = [self.row(person, piece, minimum, percent) for person in self.members()]
+    def expected_list(self, request):
+        """Returns the exit code and the lines that `list` should give, if the concert is today."""
+        evenings = [evening for evening in self.evenings if is_since(evening.date, request)]
+        spelling, counted = {}, Counter()
+        for evening in evenings:
+            for title in evening.titles:
+                spelling.setdefault(title.lower(), title)
+            if not evening.miscount:
+                counted.update({title.lower() for title in evening.titles})
+        for title in request.titles:
+            if title.lower() not in spelling:
+                return 2, [f"choir: found no rehearsal of {title}"]
+        if not spelling:
+            return 2, ["choir: found no rehearsal of any piece"]
+
+        needed = plural(request.minimum, "rehearsal")
+        lines = [f"To sing a piece: at least {needed} of it, and {request.percent}% of those called to."]
+        for piece in [title.lower() for title in request.titles] or spelling:
+            rows = [self.row(person, piece, counted[piece], request) for person in self.members()]
             eligible = sum(row.startswith("yes") for row in rows)
-            lines += ["", f"{piece}: {eligible} of {len(rows)} may sing", *rows]
-        if self.spoiled:
-            lines += ["", "Not counted for or against anyone:", *self.spoiled]
-        return lines + ["", f"Checked {plural(self.evening_count, 'evening')} against the old reader."]
+            lines += ["", f"{spelling[piece]}: {eligible} of {len(rows)} may sing", *rows]
+        if spoiled := [f"{e.date} (line {e.line}): {e.miscount}" for e in evenings if e.miscount]:
+            lines += ["", "Not counted for or against anyone:", *spoiled]
+        return 0, lines + ["", f"Checked {plural(len(evenings), 'evening')} against the old reader."]
+
+    def expected_evening(self, date):
+        lines = [line for e in self.evenings if e.date == date for line in ["", *e.shown]]
+        return (0, lines[1:]) if lines else (2, [f"choir: there's no rehearsal on {date}"])
+
+    def date_near_an_evening(self):
+        return self.rng.choice(self.evenings).date + datetime.timedelta(self.rng.choice([-1, 0, 0, 1]))
+
+
+def is_since(date, request):
+    return request.since is None or date >= request.since
+
+
+def respell(rng, title):
+    return rng.choice([title, title, title.upper(), title.lower()])
 
 
 def plural(count, noun):
     return f"{count:,} {noun}{'' if count == 1 else 's'}"
 
 
+def list_arguments(request):
+    arguments = ["list", "register", "--minimum", request.minimum, "--percent", request.percent]
+    for option, date in [("--since", request.since), ("--concert", request.concert)]:
+        arguments += [option, date] if date else []
+    return arguments + [word for title in request.titles for word in ["--piece", title]]
+
+
+def check(seed, arguments, expected):
+    arguments = [str(argument) for argument in arguments]
+    run = subprocess.run([os.environ["PROGRAM"], *arguments], capture_output=True, encoding="utf-8")
+    code, lines = expected
+    output, unused = (run.stderr, run.stdout) if code else (run.stdout, run.stderr)
+    case = f"seed {seed}, {arguments}"
+    assert (run.returncode, unused) == (code, ""), f"{case}: exit {run.returncode}, {run.stderr}"
+    for line, wanted in zip(output.splitlines(), lines, strict=True):
+        got = re.sub(" +", " ", line).strip()
+        assert got == wanted, f"{case}: got {got!r}, but expected {wanted!r}"
+
+
 def compare(seed, steps, names, pieces, uses_writer):
     rng = random.Random(seed)
     choir = Choir(rng, names, pieces, uses_writer)
     choir.live(steps)
-    minimum, percent = rng.randint(1, 3), rng.choice([0, 50, 75, 100])
-    expected, concert = choir.expected(minimum, percent), choir.date
-    choir.date += datetime.timedelta(days=1)
-    choir.live(5)  # Nothing after the concert may show in its list.
+    concert = choir.date if seed % 4 != 3 else None
+    whole = Request(None, concert, [], rng.randint(1, 3), rng.choice([0, 50, 75, 100]))
+    titles = [respell(rng, piece) for piece in rng.choices(pieces, k=rng.randint(1, 3))]
+    since = choir.date_near_an_evening()
+    part = rng.choice([{"since": since}, {"titles": titles}, {"since": since, "titles": titles}])
+    cases = [(list_arguments(r), choir.expected_list(r)) for r in [whole, whole._replace(**part)]]
+
+    if concert:
+        choir.date += datetime.timedelta(days=1)
+        choir.live(5)  # Nothing after the concert may show in its list.
+    date = choir.date_near_an_evening()
+    cases.append((["evening", "register", date], choir.expected_evening(date)))
 
     Path("register").write_bytes("".join(choir.lines).encode())
-    options = f"--concert {concert} --minimum {minimum} --percent {percent}".split()
-    output = subprocess.check_output([os.environ["PROGRAM"], "list", "register", *options]).decode()
-    actual = [re.sub(" +", " ", line).strip() for line in output.splitlines()]
-    for got, wanted in zip(actual, expected, strict=True):
-        assert got == wanted, f"seed {seed}: got {got!r}, but expected {wanted!r}"
+    for arguments, expected in cases:
+        check(seed, arguments, expected)
 
 
 # With few names, singers often come back, and take names that others gave up.
 for seed in range(80):
-    compare(seed, seed, ["Ann", "Bo Li", "Cy", "Dee", "Zoë", "Ōta"], ["Kyrie", "Gloria", "Ave verum"], True)
+    compare(seed, seed, ["Ann", "Bo Li", "Cy", "Dee", "Zoë", "Ōta"], ["Kyrie", "Ave verum", "Été"], True)
 
 # Decades of a large choir: about 3,000 evenings, 200 singers and 300 pieces.
 compare(0, 6000, [f"Singer {n}" for n in range(280)], [f"Piece {n}" for n in range(300)], False)
