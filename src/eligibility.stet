@@ -65,6 +65,8 @@ fn pieces_by_key(evenings: [Evening]) -> Map<Text, Piece> {
   var pieces = Map<Text, Piece>()
   for at, evening in evenings {
     invariant is_keyed(pieces)
+
+    // Each piece has its evenings among those seen so far.
     invariant every key: Text {
       evenings_under(pieces, key) == evenings_of(evenings[..at], key)
     }

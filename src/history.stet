@@ -68,6 +68,8 @@ pub fn History.replay(entries: [Entry]) -> History {
   for at, entry in entries {
     invariant every above in 0..at { rulebook.fits_at(entries, above) }
     invariant history.roster.choir() == rulebook.choir_above(entries, at)
+
+    // Each rehearsal above this entry has its evening.
     invariant are_evenings(entries, at, history.evenings)
 
     history.add(entry) catch misfit { fail BadChange { line: entry.line, misfit } }

@@ -36,7 +36,6 @@ proof fn always_sound(entries: [Entry], at: Int) {
 
   if at > 0 {
     always_sound(entries, at - 1)
-    prove rulebook.fits_at(entries, at - 1)
     if entries[at - 1].event is :change(change) {
       stays_sound(choir_above(entries, at - 1), change)
     }
