@@ -1,5 +1,6 @@
 // These tests run the real main on a simulated machine, with the real Python reader.
 import server/scenarios { CommandResult, run_command, write_file }
+import ./old_reader { OldRegister, RehearsalLine }
 
 const autumn: [u8] = embed "../examples/autumn.register"
 
@@ -126,6 +127,18 @@ test "nothing is printed unless the old reader agrees" with scenarios {
         4,
         "the old reader refused the register: RegisterError: line 1: '0000-09-07' isn't a date",
       )
+  })
+}
+
+test "nothing is printed if the old reader finds a rehearsal that we didn't" with scenarios {
+  with_tool(() => {
+    OldRegister.rehearsal_lines.answer_next([
+      RehearsalLine { line: 2, date: Date.parse("2026-09-07") else panic("that's a date") },
+    ])
+    expect run_command(each("evening autumn 2026-09-07", "list autumn")) == refused(
+      4,
+      "line 2: the old reader disagrees about whether it's a rehearsal in those dates",
+    )
   })
 }
 
