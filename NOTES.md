@@ -8,7 +8,7 @@ SPEC.md leaves these open. Each has the answer that the program uses until the o
 - **Who has a mark at a section's rehearsal?** Everyone on the roster, as at any other. The marks of the sections that weren't called are ignored, so sitting in on another section earns nothing either.
 - **Is someone who joins under a former singer's name the same person?** Yes: they get their marks back, and aren't absent for the time away. A newcomer with that name has to be entered under a different one.
 - **May a line be dated before the one above it?** No, the register is refused. Nobody can tell whether the marks in between were written with that change or without it.
-- **What if the old reader disagrees about an evening?** No list is printed, and the evening is named.
+- **What if the old reader disagrees about an evening, or finds one that the command didn't?** No list is printed, and the evening's line is named.
 
 ## Rules that must always hold
 1. A mark goes to the singer who held its position that evening.
@@ -17,14 +17,14 @@ SPEC.md leaves these open. Each has the answer that the program uses until the o
 4. I'm never counted absent from another section's rehearsal.
 5. An evening with the wrong number of marks counts neither for nor against anyone.
 6. I may sing a piece exactly when I've rehearsed it enough, and never if I haven't rehearsed it.
-7. The secretary never gets a list that rests on an evening which the old reader reads differently.
+7. The secretary never gets a list that rests on an evening which the old reader reads differently, or that leaves out one which it finds in the dates.
 
 ## Other rules
 - Lines with the same date take effect from top to bottom, so someone who joins below a rehearsal has no mark in it.
 - Each rehearsal line counts, even if another has the same date and pieces.
 - Any mistake but the wrong number of marks, such as an unknown mark or name, refuses the whole register and names the line. Lines after `--concert` only have to be well formed and in date order.
 - Names have to match exactly, apart from spaces at either end. Nobody can be renamed to the name of a present or former singer, but a name that was given up by a change of name is free.
-- Titles that differ only in case are one piece, and a piece that's named twice in a rehearsal counts once.
-- Pieces are listed in the order of `--piece`, or else of their first rehearsal. A `--piece` that wasn't rehearsed in the dates is refused, since it's probably misspelled.
+- Titles that differ only in case, or in how an accent was typed, are one piece, spelled as it first was in the dates. A piece that's named twice in a rehearsal counts once.
+- Pieces are listed in the order of `--piece`, or else of their first rehearsal. A `--piece` that wasn't rehearsed in the dates is refused, since it's probably misspelled. One that's given twice is listed twice.
 - A piece that was rehearsed only on evenings with the wrong number of marks is listed, and nobody may sing it.
 - Singers who have left aren't listed.

@@ -55,13 +55,20 @@ The Python writer still keeps the register. For a rehearsal it takes the names o
     python3 legacy/register_reader.py my.register 2026-09-07
 
 ## How sure it is
-**Proved**
-- Nobody holds two positions. A change of name moves nobody, and a singer who changes section or comes back is still the same singer. A newcomer has no position on any earlier evening.
-- Given an evening's roster, a singer attended or missed it exactly when the number of marks is right, their section was called and the mark at their position says so.
-- An evening could be struck out without changing what a singer attended or missed, if it has the wrong number of marks, they weren't on its roster or their section wasn't called.
-- Given a piece's evenings, a singer may sing it exactly when they reach both limits, and never without a mark of present. Attending more never costs them their place.
-- The list's pieces are drawn only from evenings that passed the check below.
+src/rulebook.stet says what a register means, in names, sections and positions, and shares no code with the program. src/whole_register.stet states the rules for a whole register in its terms. The proofs take those two as right, so read them beside NOTES.md.
 
-**Checked on every run:** the old reader gives each evening that's used the same date, sections, pieces, marks and singer in each position. It knows nothing of who a singer was on other evenings, or of eligibility.
+**Proved,** starting from the parsed lines:
+- The changes are accepted exactly when each fits the roster above it, and a refusal names the first that doesn't. Each rehearsal gets the roster of the lines above it, and nobody holds two positions.
+- A singer has the marks at the positions that they held, under any of their names, in any of their sections and from before any time away. They have nobody else's.
+- Nobody is counted absent or present before they joined, while they were away, at another section's rehearsal or on an evening with the wrong number of marks.
+- A piece gets each of its evenings in the dates once, and no others. The pieces are those of `--piece`, or without it, each one that was rehearsed in the dates.
+- For each piece, the list has a row for each singer on the concert's roster. It says "yes" beside their name exactly when their marks reach both limits, and never without a mark of present. The number who may sing is the number of those rows. Attending more never costs a singer their place.
+- Apart from help, nothing goes to standard output until the check below has passed. That check gives the old reader the same text, and covers every evening that's used.
 
-**Only tested:** parsing, replaying the lines in turn, choosing the evenings for the dates and for each piece, the printed words, and all of the Python. Whole lists are compared with a separate model on made-up choirs. The largest has 3,000 evenings and 200 singers, and takes about 5 seconds.
+The parser is proved to give one entry for each line that isn't blank or a comment, and to accept only lines that are in date order.
+
+**Where the proofs stop:** they don't cover what the parser makes of a line's fields, or the reading of the command line. They end at a row's cells, before those are laid out as a table. They take the library's word for which titles are the same, and assume that the code doesn't panic or run out of memory. They don't show that a good register gets a list, since the parser or the old reader could refuse it.
+
+**Checked on every run:** the old reader finds just the same rehearsal lines in the dates, and gives each the same date, sections, pieces, marks and singer in each position. It knows nothing of who a singer was on other evenings, or of eligibility, and isn't asked about changes below the last evening.
+
+**Only tested:** parsing each line's fields, the options, the layout, the wording of reasons and headings, the counts after "not in the choir for" and "not called to", the notes at the end of the list, the spelling of titles and their order without `--piece`, what `evening` shows, the exit codes and all of the Python. The whole output of both commands is compared with a separate model on made-up choirs, with and without `--concert`, `--since` and `--piece`. The largest has 3,000 evenings and 200 singers, and its list takes about 5 seconds.
