@@ -1,5 +1,6 @@
 #!/usr/bin/env python3
 """Tests the older Python writer, as a command."""
+import resource
 import subprocess
 import sys
 import unittest
@@ -14,13 +15,21 @@ REGISTER = Path("register")
 FOUNDERS = "2026-09-01 | join | Tom | tenor\n2026-09-01 | join | Sue | soprano\n"
 
 
-def start_writer(*arguments):
+def start_writer(*arguments, **options):
     command = [sys.executable, "-B", LEGACY / "register_writer.py", REGISTER, *arguments]
-    return subprocess.Popen(command, stderr=subprocess.DEVNULL)
+    return subprocess.Popen(command, stderr=subprocess.DEVNULL, **options)
 
 
 def write(*arguments):
     return start_writer(*arguments).wait()
+
+
+def write_with_room(room, *arguments):
+    """Runs the writer as if the disk had room for only this many more bytes."""
+    limit = REGISTER.stat().st_size + room
+    return start_writer(
+        *arguments, preexec_fn=lambda: resource.setrlimit(resource.RLIMIT_FSIZE, (limit, limit))
+    ).wait()
 
 
 class WriterTest(unittest.TestCase):
@@ -56,6 +65,13 @@ class WriterTest(unittest.TestCase):
         ]:
             self.assertEqual(write(*arguments), 1, arguments)
             self.assertEqual(REGISTER.read_text(), FOUNDERS)
+
+    def test_a_full_disk_does_not_make_the_wrong_singer_leave(self):
+        before = FOUNDERS + "2026-09-01 | join | Tommy | bass\n"
+        REGISTER.write_text(before)
+        room = len("2026-09-07 | leave | Tom")
+        self.assertEqual(write_with_room(room, "2026-09-07", "leave", "Tommy"), 1)
+        self.assertEqual(REGISTER.read_text(), before)
 
     def test_writers_at_the_same_time_keep_marks_with_their_singers(self):
         writers = []
