@@ -5,10 +5,12 @@ import subprocess
 import sys
 import unittest
 from pathlib import Path
+from unittest import mock
 
 LEGACY = Path(__file__).resolve().parent.parent / "legacy"
 sys.dont_write_bytecode = True
 sys.path.insert(0, str(LEGACY))
+import register_writer
 from register_reader import Register, attendance
 
 REGISTER = Path("register")
@@ -72,6 +74,31 @@ class WriterTest(unittest.TestCase):
         room = len("2026-09-07 | leave | Tom")
         self.assertEqual(write_with_room(room, "2026-09-07", "leave", "Tommy"), 1)
         self.assertEqual(REGISTER.read_text(), before)
+
+    def test_a_line_is_added_whole_or_not_at_all_wherever_the_disk_fills(self):
+        for before, fields, added in [
+            (FOUNDERS, ["join", "Zoë", "alto"], "2026-09-07 | join | Zoë | alto\n"),
+            (FOUNDERS, ["move", "Tom", "bass"], "2026-09-07 | move | Tom | bass\n"),
+            (FOUNDERS, ["rename", "Sue", "Zoë"], "2026-09-07 | rename | Sue | Zoë\n"),
+            (FOUNDERS, ["rehearsal", "all", "Été", "Tom"], "2026-09-07 | rehearsal | all | Été | AP\n"),
+            (FOUNDERS + "# Été", ["leave", "Tom"], "\n2026-09-07 | leave | Tom\n"),
+        ]:
+            needed = len(added.encode())
+            for room in range(needed + 1):
+                with self.subTest(added=added, room=room):
+                    REGISTER.write_bytes(before.encode())
+                    code = write_with_room(room, "2026-09-07", *fields)
+                    wanted = (0, before + added) if room == needed else (1, before)
+                    self.assertEqual((code, REGISTER.read_bytes()), (wanted[0], wanted[1].encode()))
+
+    # Otherwise a second try would add the rehearsal again, and it would count twice.
+    def test_a_line_that_was_not_confirmed_on_the_disk_is_taken_back(self):
+        for failure in [OSError, KeyboardInterrupt]:
+            with self.subTest(failure), mock.patch("os.fsync", side_effect=[failure, None]):
+                REGISTER.write_text(FOUNDERS)
+                with self.assertRaises(failure):
+                    register_writer.append(REGISTER, "2026-09-07", "rehearsal", "all", "Gloria", "Tom")
+                self.assertEqual(REGISTER.read_text(), FOUNDERS)
 
     def test_writers_at_the_same_time_keep_marks_with_their_singers(self):
         writers = []
