@@ -28,3 +28,4 @@ SPEC.md leaves these open. Each has the answer that the program uses until the o
 - Pieces are listed in the order of `--piece`, or else of their first rehearsal. A `--piece` that wasn't rehearsed in the dates is refused, since it's probably misspelled. One that's given twice is listed twice.
 - A piece that was rehearsed only on evenings with the wrong number of marks is listed, and nobody may sing it.
 - Singers who have left aren't listed.
+- When the writer reports an error, such as a full disk, it has added nothing, so it's safe to try again.

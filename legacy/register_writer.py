@@ -43,14 +43,26 @@ def addition(text, date, kind, *fields):
     return line
 
 
+def add_or_undo(file, data):
+    """Adds all of `data` or none, since part of a line may be a good line about someone else."""
+    size = file.seek(0, os.SEEK_END)
+    try:
+        while data:
+            data = data[file.write(data):]
+        os.fsync(file.fileno())
+    except BaseException:
+        file.truncate(size)
+        os.fsync(file.fileno())
+        raise
+
+
 def append(path, date, kind, *fields):
-    with open(path, "a+", encoding="utf-8", newline="") as file:
+    # A buffer would write what it still held when the file closed, after the undoing.
+    with open(path, "a+b", buffering=0) as file:
         # Without the lock, a join could come between reading the roster and writing its marks.
         fcntl.flock(file, fcntl.LOCK_EX)
         file.seek(0)
-        file.write(addition(file.read(), date, kind, *fields))
-        file.flush()
-        os.fsync(file.fileno())
+        add_or_undo(file, addition(file.read().decode(), date, kind, *fields).encode())
 
 
 if __name__ == "__main__":
