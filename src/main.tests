@@ -116,6 +116,14 @@ test "each refusal has its message and exit code" with scenarios {
   })
 }
 
+test "a comment that ends with a lone CR doesn't hide the rehearsal below it" with scenarios {
+  with_tool(() => {
+    write_file("mixed", autumn.utf8_lossy().replace("2026-10-12", "# The last one\r2026-10-12"))
+    expect run_command("list mixed")
+      == refused(1, "line 16: there's a line break other than LF or CR LF")
+  })
+}
+
 // Python has no year 0, so this is a register that only our reader accepts.
 test "nothing is printed unless the old reader agrees" with scenarios {
   with_tool(() => {
