@@ -21,6 +21,21 @@ test "comments, blank lines, CR LF and a byte-order mark are skipped, and lines 
   expect entries[0].event == :change(:leave("Ann")) and "{entries[0].date}" == "2026-09-07"
 }
 
+const line_kinds: List<Text> = [
+  "# A comment",
+  "2026-09-07 | join | Ann | alto",
+  "2026-09-07 | leave | Ann",
+  "2026-09-07 | rename | Ann | Bea",
+  "2026-09-07 | rehearsal | all | Gloria | P",
+]
+
+// These are all of Unicode's other line breaks.
+test "what an editor may show as two lines is never read as one" {
+  line_break = each("\r", "\u{b}", "\u{c}", "\u{85}", "\u{2028}", "\u{2029}")
+  text = "# Autumn\n{each(line_kinds)}{line_break}{each(line_kinds)}\n"
+  expect parse(text) fails BadLine { line: 2, .. }
+}
+
 test "a mistake is reported with its line" {
   (written, problem) = each(
     ("2026-09-07", Problem.bad_fields),

@@ -1,5 +1,6 @@
 #!/usr/bin/env python3
 """Tests the older Python reader by itself."""
+import itertools
 import subprocess
 import sys
 import unittest
@@ -59,6 +60,13 @@ class ReaderTest(unittest.TestCase):
         for date in ["2026-08-31", "2026-09-31", "20260907"]:
             with self.assertRaisesRegex(RegisterError, "^line 4: ", msg=date):
                 Register(f"{FOUNDERS}{date} | leave | Sue")
+
+    def test_what_an_editor_may_show_as_two_lines_is_never_read_as_one(self):
+        kinds = ["leave | Sue", "rename | Sue | Zoe", "join | Al | alto", "rehearsal | all | Gloria | PPP"]
+        lines = ["# A comment", *(f"2026-09-07 | {kind}" for kind in kinds)]
+        for parts in itertools.product(lines, "\r\v\f\x85\u2028\u2029", lines):
+            with self.subTest(parts), self.assertRaisesRegex(RegisterError, "^line 4: "):
+                Register(FOUNDERS + "".join(parts))
 
     def test_the_command_prints_one_date(self):
         Path("register").write_text(FOUNDERS + "2026-09-07 | rehearsal | tenor | Gloria | AAP\n")
