@@ -23,6 +23,7 @@ SPEC.md leaves these open. Each has the answer that the program uses until the o
 - Lines with the same date take effect from top to bottom, so someone who joins below a rehearsal has no mark in it.
 - Each rehearsal line counts, even if another has the same date and pieces.
 - Any mistake but the wrong number of marks, such as an unknown mark or name, refuses the whole register and names the line. Lines after `--concert` only have to be well formed and in date order.
+- A line with another kind of line break in it, such as a lone CR, is a mistake, even in a comment.
 - Names have to match exactly, apart from spaces at either end. Nobody can be renamed to the name of a present or former singer, but a name that was given up by a change of name is free.
 - Titles that differ only in case, or in how an accent was typed, are one piece, spelled as it first was in the dates. A piece that's named twice in a rehearsal counts once.
 - Pieces are listed in the order of `--piece`, or else of their first rehearsal. A `--piece` that wasn't rehearsed in the dates is refused, since it's probably misspelled. One that's given twice is listed twice.

@@ -38,7 +38,7 @@ The second of those prints:
 The exit code is 1 for a mistake in the register, 2 for a wrong command line, an unreadable file or nothing to show, 3 if output was lost, and 4 if the old reader disagrees.
 
 ## The register
-It's UTF-8 text, in date order. Blank lines and those that begin with `#` are skipped.
+It's UTF-8 text, in date order, and its lines end with LF or CR LF. Blank lines and those that begin with `#` are skipped.
 
     DATE | join | NAME | SECTION
     DATE | leave | NAME

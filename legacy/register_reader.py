@@ -12,6 +12,7 @@ from collections import namedtuple
 SECTIONS = ("soprano", "alto", "tenor", "bass")
 PRESENT, ABSENT = "P", "A"
 BLANKS = " \t\r"
+STRAY_BREAK = re.compile("[\r\v\f\x85\u2028\u2029]")  # An editor may show these as line ends.
 FIELD_COUNTS = {"join": 2, "leave": 1, "move": 2, "rename": 2, "rehearsal": 3}
 
 Line = namedtuple("Line", "number date kind fields")
@@ -121,6 +122,8 @@ class Register:
         self.rehearsals = {}  # by line number, since a date may have several
         last_date = datetime.date.min
         for number, written in enumerate(split(text.removeprefix("\ufeff"), "\n"), 1):
+            if STRAY_BREAK.search(written):
+                raise RegisterError(number, "there's a line break other than LF or CR LF")
             if not written or written.startswith("#"):
                 continue
             line = parse_line(number, written)

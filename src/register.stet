@@ -23,6 +23,7 @@ pub table Problem | message: Str {
   bad_mark        | "a mark is P or A"
   empty_name      | "a name is empty"
   out_of_order    | "the date is before the one above it"
+  stray_break     | "there's a line break other than LF or CR LF"
 }
 
 pub data BadLine { line: Int, problem: Problem }
@@ -30,6 +31,11 @@ pub data BadLine { line: Int, problem: Problem }
 const blanks = ascii_set(" \t\r")
 
 fn lines_of(text: Str) -> List<Str> { text.trim_prefix("\u{feff}").lines() }
+
+// An editor may show these as the end of a line, and so show what follows as a line of its own.
+fn is_line_break(c: Char) -> Bool {
+  c is '\r' | '\u{b}' | '\u{c}' | '\u{85}' | '\u{2028}' | '\u{2029}'
+}
 
 // Only a blank line or a comment says nothing.
 spec fn is_written(line: Str) -> Bool {
@@ -51,6 +57,7 @@ pub fn parse(text: Str) -> List<Entry> {
   for index, padded in lines_of(text) {
     line = index + 1
     written = padded.trim_chars(blanks)
+    if written.chars.any(is_line_break) { fail BadLine { line, problem: :stray_break } }
     if written.is_empty() or written.starts_with("#") { continue }
 
     entry = parse_entry(line, written) catch problem { fail BadLine { line, problem } }
