@@ -124,6 +124,35 @@ test "a comment that ends with a lone CR doesn't hide the rehearsal below it" wi
   })
 }
 
+// Returns the row that `list` gives for the last singer, if these lines are all on one date.
+fn last_row(lines: [Str], pieces: [Text] = []) -> Text {
+  text = lines.map(line => "2026-09-07 | {line}\n").join("")
+  list = list_concert(text, Concert { date: none, since: none, pieces })
+  list.lines().last_where(line => line.contains("attended")) else panic("there's a singer")
+}
+
+test "a singer who comes back gets their marks, however the accent is typed" {
+  lines = [
+    "join | Zo\u{eb} | alto",
+    "rehearsal | all | Gloria | P",
+    "rehearsal | all | Gloria | P",
+    "leave | Zo\u{eb}",
+    "join | Zoe\u{308} | alto",
+  ]
+  expect last_row(lines) == "  yes  alto  Zo\u{eb}  attended 2 of 2"
+}
+
+test "a no-break space in a title doesn't hide an absence" {
+  lines = [
+    "join | Ann | alto",
+    "rehearsal | all | Ave verum | P",
+    "rehearsal | all | Ave verum | P",
+    "rehearsal | all | Ave\u{a0}verum | A",
+  ]
+  expect last_row(lines, ["Ave verum"])
+    == "  no  alto  Ann  attended 2 of 3, below 75%; missed 2026-09-07"
+}
+
 // Python has no year 0, so this is a register that only our reader accepts.
 test "nothing is printed unless the old reader agrees" with scenarios {
   with_tool(() => {
