@@ -9,6 +9,7 @@ import random
 import re
 import subprocess
 import sys
+import unicodedata
 from collections import Counter, defaultdict, namedtuple
 from fractions import Fraction
 from pathlib import Path
@@ -18,6 +19,10 @@ sys.path.insert(0, str(Path(__file__).resolve().parent.parent / "legacy"))
 import register_writer
 
 SECTIONS = ["soprano", "alto", "tenor", "bass"]
+
+# What typing, or pasting from a page or an address book, may put in a name or a title.
+SPACES = [" ", "  ", "\t", "\xa0", "\u2009", "\u202f", "\u3000", " \u200b "]
+INVISIBLE = "\xad\u061c\u200b\u200e\u200f\u202a\u202b\u202c\u202d\u202e\u2060\u2066\u2067\u2068\u2069\ufeff"
 
 # `miscount` is None unless the number of marks is wrong. `shown` is what `evening` should print.
 Evening = namedtuple("Evening", "date line titles miscount shown")
@@ -60,13 +65,13 @@ class Choir:
             self.people.append(by_name[name])
         person = by_name[name]
         if not person.section or (kind == "move" and section != person.section):
-            self.write("move" if person.section else "join", name, section)
+            self.write("move" if person.section else "join", retype(self.rng, name), section)
             person.section, person.arrival = section, len(self.lines)
         elif kind == "leave":
-            self.write("leave", name)
+            self.write("leave", retype(self.rng, name))
             person.section = None
         elif kind == "rename" and other not in by_name:
-            self.write("rename", name, other)
+            self.write("rename", retype(self.rng, name), retype(self.rng, other))
             person.name = other
 
     def rehearse(self):
@@ -74,14 +79,16 @@ class Choir:
         called = rng.choice([SECTIONS, rng.sample(SECTIONS, rng.randint(1, 3))])
         titles = [respell(rng, piece) for piece in rng.choices(self.pieces, k=rng.choice([0, 1, 2, 2, 3, 4]))]
         came = [rng.random() < 0.75 for _ in members]
-        fields = ["rehearsal", "all" if called == SECTIONS else ",".join(called), ";".join(titles)]
+        typed = ";".join(retype(rng, title) for title in titles or [""])
+        fields = ["rehearsal", "all" if called == SECTIONS else ",".join(called), typed]
         marks = "".join("P" if was_there else "A" for was_there in came)
         miscount = None
         if rng.random() < 0.15:
             marks = marks[1:] if marks and rng.random() < 0.5 else marks + rng.choice("PA")
             miscount = f"{plural(len(marks), 'mark')} for {plural(len(members), 'singer')}"
         if self.uses_writer and not miscount:
-            self.write(*fields, *[person.name for person, was_there in zip(members, came) if was_there])
+            present = [person.name for person, was_there in zip(members, came) if was_there]
+            self.write(*fields, *[retype(rng, name) for name in present])
         else:
             self.write_by_hand(*fields, marks)
 
@@ -163,15 +170,26 @@ def respell(rng, title):
     return rng.choice([title, title, title.upper(), title.lower()])
 
 
+def retype(rng, text):
+    """Returns text that a person would read as the same. The model never sees it."""
+    if rng.random() < 0.5:
+        return text
+    text = unicodedata.normalize(rng.choice(["NFC", "NFD"]), text)
+    text = rng.choice(["", " "]) + text + rng.choice(["", " "])
+    at = rng.randint(0, len(text))
+    text = text[:at] + rng.choice(["", rng.choice(INVISIBLE)]) + text[at:]
+    return re.sub(" ", lambda _: rng.choice(SPACES), text)
+
+
 def plural(count, noun):
     return f"{count:,} {noun}{'' if count == 1 else 's'}"
 
 
-def list_arguments(request):
+def list_arguments(rng, request):
     arguments = ["list", "register", "--minimum", request.minimum, "--percent", request.percent]
     for option, date in [("--since", request.since), ("--concert", request.concert)]:
         arguments += [option, date] if date else []
-    return arguments + [word for title in request.titles for word in ["--piece", title]]
+    return arguments + [word for title in request.titles for word in ["--piece", retype(rng, title)]]
 
 
 def check(seed, arguments, expected):
@@ -195,7 +213,7 @@ def compare(seed, steps, names, pieces, uses_writer):
     titles = [respell(rng, piece) for piece in rng.choices(pieces, k=rng.randint(1, 3))]
     since = choir.date_near_an_evening()
     part = rng.choice([{"since": since}, {"titles": titles}, {"since": since, "titles": titles}])
-    cases = [(list_arguments(r), choir.expected_list(r)) for r in [whole, whole._replace(**part)]]
+    cases = [(list_arguments(rng, r), choir.expected_list(r)) for r in [whole, whole._replace(**part)]]
 
     if concert:
         choir.date += datetime.timedelta(days=1)
