@@ -24,8 +24,9 @@ SPEC.md leaves these open. Each has the answer that the program uses until the o
 - Each rehearsal line counts, even if another has the same date and pieces.
 - Any mistake but the wrong number of marks, such as an unknown mark or name, refuses the whole register and names the line. Lines after `--concert` only have to be well formed and in date order.
 - A line with another kind of line break in it, such as a lone CR, is a mistake, even in a comment.
-- Names have to match exactly, apart from spaces at either end. Nobody can be renamed to the name of a present or former singer, but a name that was given up by a change of name is free.
-- Titles that differ only in case, or in how an accent was typed, are one piece, spelled as it first was in the dates. A piece that's named twice in a rehearsal counts once.
+- In a name or a title, it makes no difference how an accent was typed, or how many spaces of what kind are between the words or at either end. Soft hyphens, spaces with no width and marks of direction are ignored.
+- Otherwise names have to match exactly, even in case. Nobody can be renamed to the name of a present or former singer, but a name that was given up by a change of name is free.
+- Titles that differ only in case are one piece, spelled as it first was in the dates. A piece that's named twice in a rehearsal counts once.
 - Pieces are listed in the order of `--piece`, or else of their first rehearsal. A `--piece` that wasn't rehearsed in the dates is refused, since it's probably misspelled. One that's given twice is listed twice.
 - A piece that was rehearsed only on evenings with the wrong number of marks is listed, and nobody may sing it.
 - Singers who have left aren't listed.

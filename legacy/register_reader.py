@@ -7,12 +7,15 @@ It knows singers only by the names that they had that evening, and nothing about
 import datetime
 import re
 import sys
+import unicodedata
 from collections import namedtuple
 
 SECTIONS = ("soprano", "alto", "tenor", "bass")
 PRESENT, ABSENT = "P", "A"
 BLANKS = " \t\r"
 STRAY_BREAK = re.compile("[\r\v\f\x85\u2028\u2029]")  # An editor may show these as line ends.
+INVISIBLE = re.compile(r"[\xad\u061c\u200b\u200e\u200f\u202a-\u202e\u2060\u2066-\u2069\ufeff]")
+SPACES = re.compile(r"[^\S\x1c-\x1f]+")  # Python counts those four as spaces, and Unicode doesn't.
 FIELD_COUNTS = {"join": 2, "leave": 1, "move": 2, "rename": 2, "rehearsal": 3}
 
 Line = namedtuple("Line", "number date kind fields")
@@ -30,6 +33,17 @@ class RegisterError(Exception):
 
 def split(text, separator):
     return [part.strip(BLANKS) for part in text.split(separator)]
+
+
+def tidy(typed):
+    """Returns the one spelling of a name or a title, however it was typed or pasted."""
+    return unicodedata.normalize("NFC", SPACES.sub(" ", INVISIBLE.sub("", typed)).strip(" "))
+
+
+def parse_name(number, text):
+    if name := tidy(text):
+        return name
+    raise RegisterError(number, "a name is empty")
 
 
 def parse_date(number, text):
@@ -53,7 +67,7 @@ def parse_rehearsal(number, called, pieces, marks):
         raise RegisterError(number, f"a mark is {PRESENT} or {ABSENT}")
     return (
         [parse_section(number, section) for section in sections],
-        [piece for piece in split(pieces, ";") if piece],
+        [piece for piece in map(tidy, pieces.split(";")) if piece],
         marks,
     )
 
@@ -65,10 +79,10 @@ def parse_line(number, text):
     date, kind, *fields = parts
     if kind == "rehearsal":
         fields = parse_rehearsal(number, *fields)
-    elif not all(fields):
-        raise RegisterError(number, "a field is empty")
     elif kind in ("join", "move"):
-        parse_section(number, fields[1])
+        fields = [parse_name(number, fields[0]), parse_section(number, fields[1])]
+    else:
+        fields = [parse_name(number, field) for field in fields]
     return Line(number, parse_date(number, date), kind, fields)
 
 

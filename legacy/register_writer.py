@@ -11,7 +11,7 @@ import math
 import os
 import sys
 
-from register_reader import ABSENT, BLANKS, PRESENT, Register, RegisterError
+from register_reader import ABSENT, PRESENT, Register, RegisterError, tidy
 
 
 class WriterError(Exception):
@@ -21,7 +21,7 @@ class WriterError(Exception):
 def marks_for(text, present):
     """Returns a mark for each position. Whoever isn't present is marked absent, called or not."""
     names = [name for name, _ in Register(text).roster_above(math.inf).positions()]
-    present = {name.strip(BLANKS) for name in present}
+    present = {tidy(name) for name in present}
     if strangers := present - set(names):
         raise WriterError(f"not on the roster: {', '.join(sorted(strangers))}")
     return "".join(PRESENT if name in present else ABSENT for name in names)

@@ -10,6 +10,7 @@ import ./history { BadChange, History }
 import ./period { Period }
 import ./register { BadLine, Entry }
 import ./report
+import ./spelling
 import ./whole_register
 
 // Reads a choir's attendance register.
@@ -54,9 +55,10 @@ spec fn up_to(entries: [Entry], last: Date?) -> [Entry] {
 fn list_concert(text: Str, concert: Concert) -> Text {
   // The list is made only from evenings that passed the check against the old reader.
   claim before eligibility.programme(counted, titles) {
-    titles == concert.pieces and any cross_check.check(source, period, checked) returned _ {
-      source == text and period == concert.period() and checked == counted
-    }
+    titles == concert.pieces.map(spelling.tidy)
+      and any cross_check.check(source, period, checked) returned _ {
+        source == text and period == concert.period() and checked == counted
+      }
   }
 
   claim before report.concert_list(counted, listed, _, _) {
@@ -89,7 +91,7 @@ fn list_concert(text: Str, concert: Concert) -> Text {
   evenings = history.evenings.filter(evening => period.has(evening.date))
   cross_check.check(text, period, evenings)
 
-  pieces = eligibility.programme(evenings, concert.pieces)
+  pieces = eligibility.programme(evenings, concert.pieces.map(spelling.tidy))
   if pieces.is_empty() { fail NotFound { message: "found no rehearsal of any piece" } }
   rule = Rule { minimum: concert.minimum, percent: concert.percent }
   singers = history.roster.singers()

@@ -1,5 +1,6 @@
 // Reads the lines of a register. It doesn't look at whether a change fits the roster.
 import time { Date }
+import ./spelling
 
 // The cases are in roster order.
 pub type Section = soprano | alto | tenor | bass
@@ -93,8 +94,9 @@ fn parse_entry(line: Int, written: Str) -> Entry {
 }
 
 fn parse_name(field: Str) -> Text {
-  if field.is_empty() { fail Problem.empty_name }
-  field
+  name = spelling.tidy(field)
+  if name.is_empty() { fail Problem.empty_name }
+  name
 }
 
 fn parse_section(field: Str) -> Section { Section.from_name(field) else fail Problem.bad_section }
@@ -113,7 +115,7 @@ fn parse_mark(letter: u8) -> Mark {
 }
 
 fn parse_rehearsal(called: Str, pieces: Str, marks: Str) -> Rehearsal {
-  titles: List<Text> = pieces.split(';').map(title => copy title.trim_chars(blanks))
+  titles = pieces.split(';').map(spelling.tidy)
   Rehearsal {
     called: parse_called(called),
     pieces: titles.filter(title => not title.is_empty()),

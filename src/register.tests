@@ -46,6 +46,7 @@ test "a mistake is reported with its line" {
     ("2026-09-07 | rehearsal | | Gloria | P", Problem.bad_section),
     ("2026-09-07 | rehearsal | all | Gloria | P?", Problem.bad_mark),
     ("2026-09-07 | rename | Ann |", Problem.empty_name),
+    ("2026-09-07 | join | \u{a0}\u{200b} | alto", Problem.empty_name),
     ("2026-08-31 | leave | Ann", Problem.out_of_order),
   )
   expect parse("2026-09-01 | join | Ann | alto\n{written}") fails BadLine(bad)
