@@ -4,8 +4,9 @@ import ./register { Entry, Rehearsal }
 import ./roster { Misfit, Roster, Singer }
 import ./rulebook
 
-// `singers` is the roster as it stood at that line, with the names and sections of that time.
-pub data Evening { line: Int, date: Date, rehearsal: Rehearsal, singers: List<Singer> }
+// `singers` is the roster as it stood at that line, with the names and sections of that time. It's
+// shared, since each piece that was rehearsed keeps a copy of the evening.
+pub data Evening { line: Int, date: Date, rehearsal: Rehearsal, singers: Frozen<List<Singer>> }
 
 pub fn Evening.is_miscounted(self) -> Bool { @rehearsal.marks.size != @singers.size }
 
@@ -85,8 +86,14 @@ fn History.add(edit self, entry: Entry) {
     :rehearsal(rehearsal) => succeeds
       and @roster == old @roster
       and @evenings
-        == old @evenings
-          + [Evening { line: entry.line, date: entry.date, rehearsal, singers: @roster.singers() }]
+        == old @evenings + [
+          Evening {
+            line: entry.line,
+            date: entry.date,
+            rehearsal,
+            singers: Frozen.of(@roster.singers()),
+          },
+        ]
   }
 
   match entry.event {
@@ -95,7 +102,7 @@ fn History.add(edit self, entry: Entry) {
       line: entry.line,
       date: entry.date,
       rehearsal,
-      singers: @roster.singers(),
+      singers: Frozen.of(@roster.singers()),
     })
   }
 }

@@ -14,7 +14,8 @@ test "each evening has the roster of the lines above it, even within one date" {
   tom = Singer { id: 0, name: "Tom", section: :tenor }
   sue = Singer { id: 1, name: "Sue", section: :soprano }
   zoe = Singer { id: 1, name: "Zoe", section: :bass }
-  expect history.evenings.map(evening => evening.singers) == [[tom], [sue, tom], [tom, zoe]]
+  rosters = history.evenings.map(evening => copy evening.singers.value)
+  expect rosters == [[tom], [sue, tom], [tom, zoe]]
   expect history.evenings.map(evening => evening.is_miscounted()) == [false, true, false]
   expect history.roster.singers() == [zoe]
 }
