@@ -67,8 +67,10 @@ src/rulebook.stet says what a register means, in names, sections and positions, 
 
 The parser is proved to give one entry for each line that isn't blank or a comment, and to accept only lines that are in date order.
 
-**Where the proofs stop:** they don't cover how the text is split into lines, what the parser makes of a line's fields, or the reading of the command line. They end at a row's cells, before those are laid out as a table. They take the library's word for which titles are the same, and assume that the code doesn't panic or run out of memory. They don't show that a good register gets a list, since the parser or the old reader could refuse it.
+**Where the proofs stop:** they don't cover how the text is split into lines, what the parser makes of a line's fields, or the reading of the command line. They end at a row's cells, before those are laid out as a table. They don't say which spellings are the same name or title, and they assume that the code doesn't panic or run out of memory. They don't show that a good register gets a list, since the parser or the old reader could refuse it.
 
 **Checked on every run:** the old reader finds just the same rehearsal lines in the dates, and gives each the same date, sections, pieces, marks and singer in each position. It knows nothing of who a singer was on other evenings, or of eligibility, and isn't asked about changes below the last evening.
 
-**Only tested:** splitting the lines and parsing their fields, the options, the layout, the wording of reasons and headings, the counts after "not in the choir for" and "not called to", the notes at the end of the list, the spelling of titles and their order without `--piece`, what `evening` shows, the exit codes and all of the Python. The whole output of both commands is compared with a separate model on made-up choirs, with and without `--concert`, `--since` and `--piece`. The largest has 3,000 evenings and 200 singers, and its list takes about 5 seconds.
+**Only tested:** splitting the lines and parsing their fields, which spellings are the same, the options, the layout, the wording of reasons and headings, the counts after "not in the choir for" and "not called to", the notes at the end of the list, the spelling of titles and their order without `--piece`, what `evening` shows, the exit codes and all of the Python. The whole output of both commands is compared with a separate model on made-up choirs, with and without `--concert`, `--since` and `--piece`, and with names and titles typed in many ways. The writer is tested with a disk that fills at each byte of a line.
+
+The largest made-up choir has 3,000 evenings and 200 singers, and its list takes about 5 seconds. The old reader replays every change for each evening, so twice the years take about four times as long. `--since` avoids that.
