@@ -1,17 +1,7 @@
 # Notes
 
 ## Open questions
-SPEC.md leaves these open. Each has the answer that the program uses until the owner gives another.
-
-- **How much is enough?** At least 2 rehearsals of the piece, and at least 75% of those that the singer was called to. Options change both.
-- **What is roster order?** Sopranos, altos, tenors and basses, each in the order that they came to the section. Leaving closes the gap, and a change of name moves nobody.
-- **Who has a mark at a section's rehearsal?** Everyone on the roster, as at any other. The marks of the sections that weren't called are ignored, so sitting in on another section earns nothing either.
-- **Is someone who joins under a former singer's name the same person?** Yes: they get their marks back, and aren't absent for the time away. A newcomer with that name has to be entered under a different one, or they get the other's marks, with no warning.
-- **Is "ann lee" the same singer as "Ann Lee"?** No. Someone who comes back under another spelling, or under a name that they gave up by a change of name, starts again with no marks and no warning. The alternative is to ignore case, as for titles.
-- **Does a rehearsal that's entered twice count twice?** Yes, since a day may have two, even with the same pieces and marks. So running the writer twice can turn one evening into "attended 2 of 2" and a yes. The alternative is to refuse an exact repeat, or to point it out in the list.
-- **What if a title is misspelled on one evening?** It's another piece. The whole list shows both, but `--piece` leaves that evening out with no warning, which can change a verdict. The alternative is to name the pieces that were left out, or to declare pieces in the register.
-- **May a line be dated before the one above it?** No, the register is refused. Nobody can tell whether the marks in between were written with that change or without it.
-- **What if the old reader disagrees about an evening, or finds one that the command didn't?** No list is printed, and the evening's line is named.
+None.
 
 ## Rules that must always hold
 1. A mark goes to the singer who held its position that evening.
@@ -21,8 +11,23 @@ SPEC.md leaves these open. Each has the answer that the program uses until the o
 5. An evening with the wrong number of marks counts neither for nor against anyone.
 6. I may sing a piece exactly when I've rehearsed it enough, and never if I haven't rehearsed it.
 7. The secretary never gets a list that rests on an evening which the old reader reads differently, or that leaves out one which it finds in the dates.
+8. The notes, "Also rehearsed" and "Worth checking", change no verdict, count or reason.
+9. Every piece that was rehearsed in the dates is either listed or named as also rehearsed, and never both.
+10. Memory doesn't grow with the number of pieces on an evening times the size of its roster.
 
 ## Other rules
+"In the dates" means from `--since` to `--concert`.
+
+- A singer needs at least 2 rehearsals of a piece, and at least 75% of those that they were called to. Options change both.
+- Roster order is sopranos, altos, tenors and basses, each in the order that they came to the section. Leaving closes the gap, and a change of name moves nobody.
+- Everyone on the roster has a mark at a section's rehearsal, as at any other. The marks of the sections that weren't called are ignored, so sitting in on another section earns nothing either.
+- Someone who joins under a former singer's name is that singer. They get their marks back, and aren't absent for the time away. The join gets a note, which names the line where they last left.
+- "ann lee" isn't the same singer as "Ann Lee". Someone who comes back under another spelling, or under a name that they gave up by a change of name, starts again with no marks. A newcomer's join gets a note if anyone had that name on a line above, even before `--since`. For that note alone, case is ignored.
+- A rehearsal that's entered twice counts twice, since a day may have two. One that shares its date, a called section and a piece with one above it gets a note, whatever their marks, which names the first such line. A rehearsal with the wrong number of marks is never either of the two.
+- The notes on joins and rehearsals are under "Worth checking", in the register's order. They cover the lines in the dates, whatever `--piece` says and whether or not the singer is still in the choir.
+- A title that's misspelled on one evening is another piece. The pieces in the dates that `--piece` leaves out are named after "Also rehearsed", in the order and spelling that they would have without it.
+- A line that's dated before the one above it refuses the register. Nobody can tell whether the marks in between were written with that change or without it.
+- If the old reader disagrees about an evening, or finds one that the command didn't, no list is printed, and the evening's line is named. The exit code is 4, as it is when only the old reader refuses the register. The old reader needn't be asked about changes below the last evening.
 - Lines with the same date take effect from top to bottom, so someone who joins below a rehearsal has no mark in it.
 - Any mistake but the wrong number of marks, such as an unknown mark or name, refuses the whole register and names the line. Lines after `--concert` only have to be well formed and in date order.
 - A line with another kind of line break in it, such as a lone CR, is a mistake, even in a comment.
