@@ -4,9 +4,14 @@ import ./register { Entry, Rehearsal }
 import ./roster { Misfit, Roster, Singer }
 import ./rulebook
 
-// `singers` is the roster as it stood at that line, with the names and sections of that time. It's
-// shared, since each piece that was rehearsed keeps a copy of the evening.
-pub data Evening { line: Int, date: Date, rehearsal: Rehearsal, singers: Frozen<List<Singer>> }
+// `singers` is the roster as it stood at that line, with the names and sections of that time. It
+// and the rehearsal are shared, since each piece that was rehearsed keeps a copy of the evening.
+pub data Evening {
+  line: Int,
+  date: Date,
+  rehearsal: Frozen<Rehearsal>,
+  singers: Frozen<List<Singer>>,
+}
 
 pub fn Evening.is_miscounted(self) -> Bool { @rehearsal.marks.size != @singers.size }
 
@@ -90,7 +95,7 @@ fn History.add(edit self, entry: Entry) {
           Evening {
             line: entry.line,
             date: entry.date,
-            rehearsal,
+            rehearsal: Frozen.of(rehearsal),
             singers: Frozen.of(@roster.singers()),
           },
         ]
@@ -101,7 +106,7 @@ fn History.add(edit self, entry: Entry) {
     :rehearsal(rehearsal) => @evenings.push(Evening {
       line: entry.line,
       date: entry.date,
-      rehearsal,
+      rehearsal: Frozen.of(rehearsal),
       singers: Frozen.of(@roster.singers()),
     })
   }

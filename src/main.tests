@@ -1,4 +1,5 @@
 // These tests run the real main on a simulated machine, with the real Python reader.
+import sim
 import server/scenarios { CommandResult, run_command, write_file }
 import ./old_reader { OldRegister, RehearsalLine }
 
@@ -198,4 +199,22 @@ test "the register's control characters don't reach the terminal" {
   output =
     each(show_evening(text, date), list_concert(text, Concert { date, since: none, pieces: [] }))
   expect output.count("\u{fffd}[2J") == 2 and not output.contains("\u{1b}")
+}
+
+// Returns the bytes that it takes to list one piece, from an evening with this many pieces and
+// singers. Only one is listed, since the list itself has a row for each singer and piece.
+fn bytes_to_list(pieces: Size, singers: Size) -> Int {
+  joins = List.filled_by(singers, n => "2026-09-01 | join | Singer {n} | alto\n").join("")
+  titles = List.filled_by(pieces, n => "Piece {n}").join("; ")
+  text = "{joins}2026-09-07 | rehearsal | all | {titles} | {"P".repeat(singers)}"
+  concert = Concert { date: none, since: none, pieces: ["Piece 0"] }
+  sim.bytes_allocated(() => { _ = list_concert(text, concert) })
+}
+
+// Rule 10. A copy of the roster, or just of the marks, for each piece would take at least a byte
+// for each of the 50 times 200 pairs.
+test "more pieces on an evening take no more memory in a large choir than in a small one" {
+  in_small = bytes_to_list(51, 1) - bytes_to_list(1, 1)
+  in_large = bytes_to_list(51, 201) - bytes_to_list(1, 201)
+  expect in_large - in_small < 50 * 200 / 2
 }
