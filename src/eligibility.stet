@@ -155,3 +155,22 @@ pub fn programme(evenings: [Evening], titles: [Text]) -> List<Piece> {
   if titles.is_empty() { return pieces.values() }
   titles.map(title => copy pieces.get(unicode.name_key(title)) else fail NeverRehearsed { title })
 }
+
+// Returns the titles of the pieces that were rehearsed but aren't among `listed`, in the order and
+// spelling that a programme of all the pieces has.
+pub fn left_out(evenings: [Evening], listed: [Piece]) -> List<Text> {
+  claim accounts_for_each_piece(evenings, listed, result)
+
+  listed_keys = Set.of(listed.map(piece => unicode.name_key(piece.title)))
+  titles = pieces_by_key(evenings).values().map(piece => piece.title)
+  titles.filter(title => not listed_keys.has(unicode.name_key(title)))
+}
+
+// Rule 9. `also` names each piece that was rehearsed and isn't listed, and no other.
+pub spec fn accounts_for_each_piece(evenings: [Evening], listed: [Piece], also: [Text]) -> Bool {
+  every key: Text {
+    includes(also, key)
+      == (evenings_of(evenings, key).size > 0
+        and not any piece in listed { unicode.name_key(piece.title) == key })
+  }
+}

@@ -58,6 +58,8 @@ test "the options choose the dates, the pieces and how much is enough" with scen
         yes  tenor    Carl Meyer  attended 1 of 1
         yes  bass     Dev Rao     attended 1 of 1
 
+      Also rehearsed: Ave verum
+
       Checked 2 evenings against the old reader.
       """)
   })
@@ -199,6 +201,36 @@ test "the register's control characters don't reach the terminal" {
   output =
     each(show_evening(text, date), list_concert(text, Concert { date, since: none, pieces: [] }))
   expect output.count("\u{fffd}[2J") == 2 and not output.contains("\u{1b}")
+}
+
+test "nothing is also rehearsed if --piece names every piece" with scenarios {
+  with_tool(() => {
+    write_file(
+      "r",
+      """
+        2026-09-01 | join | Ann | soprano
+        2026-09-07 | rehearsal | all | Gloria; Kyrie | P
+        2026-09-14 | rehearsal | all | Gloria | P
+        """,
+    )
+    expect run_command("list r --piece Kyrie --piece Gloria") == printed("""
+      To sing a piece: at least 2 rehearsals of it, and 75% of those called to.
+
+      Kyrie: 0 of 1 may sing
+        no  soprano  Ann  attended 1 of 1, needs at least 2
+
+      Gloria: 1 of 1 may sing
+        yes  soprano  Ann  attended 2 of 2
+
+      Checked 2 evenings against the old reader.
+      """)
+  })
+}
+
+test "a title that --piece leaves out is named as it was first spelled, and is safe to show" {
+  text = "2026-09-07|rehearsal|all|Glorai; B\u{1b}[2J|\n2026-09-14|rehearsal|all|Gloria; GLORAI|"
+  list = list_concert(text, Concert { date: none, since: none, pieces: ["gloria"] })
+  expect list.contains("\n\nAlso rehearsed: Glorai; B\u{fffd}[2J\n\nChecked 2 evenings")
 }
 
 // Returns the bytes that it takes to list one piece, from an evening with this many pieces and

@@ -111,20 +111,39 @@ fn introduction(rule: Rule) -> Text {
   "To sing a piece: at least {needed} of it, and {rule.percent}% of those called to.\n"
 }
 
-fn footnotes(evenings: [Evening]) -> Text {
-  checked = "Checked {evenings.size.with_noun("evening")} against the old reader.\n"
+// This paragraph and those below end with their blank line, and are empty if there's nothing to
+// say.
+fn also_rehearsed(titles: [Text]) -> Text {
+  if titles.is_empty() { return "" }
+  "Also rehearsed: {printf.replace_control_chars(titles.join("; "))}\n\n"
+}
+
+fn not_counted(evenings: [Evening]) -> Text {
   miscounted = evenings.filter(evening => evening.is_miscounted())
-  if miscounted.is_empty() { return checked }
+  if miscounted.is_empty() { return "" }
   lines = miscounted.map(evening => "  {evening.date} (line {evening.line}): {miscount(evening)}\n")
-  "Not counted for or against anyone:\n{lines.join("")}\n{checked}"
+  "Not counted for or against anyone:\n{lines.join("")}\n"
+}
+
+fn footnotes(evenings: [Evening], left_out: [Text]) -> Text {
+  checked = "Checked {evenings.size.with_noun("evening")} against the old reader.\n"
+  also_rehearsed(left_out) + not_counted(evenings) + checked
 }
 
 // `evenings` have all passed the check against the old reader, as the last line says.
-pub fn concert_list(evenings: [Evening], pieces: [Piece], singers: [Singer], rule: Rule) -> Text {
-  // Each piece's list is there in turn, for these singers and this rule, with nothing between.
+pub fn concert_list(
+  evenings: [Evening],
+  pieces: [Piece],
+  singers: [Singer],
+  rule: Rule,
+  left_out: [Text],
+) -> Text {
+  // Each piece's list is there in turn, for these singers and this rule, with nothing between. The
+  // notes only follow them (rule 8).
   spec lists = pieces.map(piece => piece_list(piece, singers, rule))
-  claim result == introduction(rule) + "\n" + lists.join("\n") + "\n" + footnotes(evenings)
+  claim result
+    == introduction(rule) + "\n" + lists.join("\n") + "\n" + footnotes(evenings, left_out)
 
   body = pieces.map(piece => piece_list(piece, singers, rule)).join("\n")
-  "{introduction(rule)}\n{body}\n{footnotes(evenings)}"
+  "{introduction(rule)}\n{body}\n{footnotes(evenings, left_out)}"
 }

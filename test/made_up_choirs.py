@@ -150,6 +150,9 @@ class Choir:
             rows = [self.row(person, piece, counted[piece], request) for person in self.members()]
             eligible = sum(row.startswith("yes") for row in rows)
             lines += ["", f"{spelling[piece]}: {eligible} of {len(rows)} may sing", *rows]
+        asked = {title.lower() for title in request.titles}
+        if asked and (others := [title for piece, title in spelling.items() if piece not in asked]):
+            lines += ["", f"Also rehearsed: {'; '.join(others)}"]
         if spoiled := [f"{e.date} (line {e.line}): {e.miscount}" for e in evenings if e.miscount]:
             lines += ["", "Not counted for or against anyone:", *spoiled]
         return 0, lines + ["", f"Checked {plural(len(evenings), 'evening')} against the old reader."]
