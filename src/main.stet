@@ -5,6 +5,7 @@ import io
 import system
 import time { Date }
 import ./cross_check { CheckError }
+import ./doubts
 import ./eligibility { Minimum, NeverRehearsed, Percent, Rule }
 import ./history { BadChange, History }
 import ./period { Period }
@@ -61,18 +62,18 @@ fn list_concert(text: Str, concert: Concert) -> Text {
       }
   }
 
-  claim before report.concert_list(counted, listed, _, _, _) {
+  claim before report.concert_list(counted, listed, _, _, _, _) {
     any eligibility.programme(source, _) returned found { source == counted and found == listed }
   }
 
   // Rule 9. Each piece of those evenings is listed or named as also rehearsed, and never both.
-  claim before report.concert_list(counted, listed, _, _, also) {
+  claim before report.concert_list(counted, listed, _, _, also, _) {
     eligibility.accounts_for_each_piece(counted, listed, also)
   }
 
   // It's for the roster of the concert's day, with the limits that were asked for, and each verdict
   // is the one that the register's lines give.
-  claim before report.concert_list(_, pieces, singers, rule, _) {
+  claim before report.concert_list(_, pieces, singers, rule, _, _) {
     rule.minimum == concert.minimum
       and rule.percent == concert.percent
       and register.parse(text) returns parsed
@@ -86,7 +87,7 @@ fn list_concert(text: Str, concert: Concert) -> Text {
   }
 
   claim if succeeds {
-    any report.concert_list(_, _, _, _, _) returned list { result == list }
+    any report.concert_list(_, _, _, _, _, _) returned list { result == list }
   }
 
   var entries = register.parse(text)
@@ -101,7 +102,9 @@ fn list_concert(text: Str, concert: Concert) -> Text {
   rule = Rule { minimum: concert.minimum, percent: concert.percent }
   singers = history.roster.singers()
   proof whole_register.list_is_true(entries, history, period, pieces, singers, rule)
-  report.concert_list(evenings, pieces, singers, rule, eligibility.left_out(evenings, pieces))
+  left_out = eligibility.left_out(evenings, pieces)
+  notes = doubts.repeats(evenings)
+  report.concert_list(evenings, pieces, singers, rule, left_out, notes)
 }
 
 fn show_evening(text: Str, date: Date) -> Text {

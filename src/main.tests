@@ -233,6 +233,110 @@ test "a title that --piece leaves out is named as it was first spelled, and is s
   expect list.contains("\n\nAlso rehearsed: Glorai; B\u{fffd}[2J\n\nChecked 2 evenings")
 }
 
+test "a rehearsal that may repeat one above it is pointed out, and both count" with scenarios {
+  with_tool(() => {
+    write_file(
+      "r",
+      """
+        2026-09-01 | join | Ann | soprano
+        2026-09-01 | join | Bea | alto
+        2026-09-07 | rehearsal | all | Gloria | PA
+        2026-09-07 | rehearsal | all | Gloria | PP
+        2026-09-07 | rehearsal | alto | Kyrie; GLORIA | AP
+        """,
+    )
+    expect run_command("list r") == printed("""
+      To sing a piece: at least 2 rehearsals of it, and 75% of those called to.
+
+      Gloria: 1 of 2 may sing
+        yes  soprano  Ann  attended 2 of 2; not called to 1
+        no   alto     Bea  attended 2 of 3, below 75%; missed 2026-09-07
+
+      Kyrie: 0 of 2 may sing
+        no  soprano  Ann  attended 0 of 0, needs at least 2; not called to 1
+        no  alto     Bea  attended 1 of 1, needs at least 2
+
+      Worth checking:
+        2026-09-07 (line 4): may repeat line 3, and both count
+        2026-09-07 (line 5): may repeat line 3, and both count
+
+      Checked 3 evenings against the old reader.
+      """)
+  })
+}
+
+test "another section's, another day's or a miscounted rehearsal is no repeat" with scenarios {
+  with_tool(() => {
+    write_file(
+      "r",
+      """
+        2026-09-01 | join | Ann | soprano
+        2026-09-01 | join | Dev | bass
+        2026-09-07 | rehearsal | all | Gloria | P
+        2026-09-07 | rehearsal | soprano, alto | Gloria | PA
+        2026-09-07 | rehearsal | tenor, bass | Gloria | AP
+        2026-09-07 | rehearsal | all | Kyrie | PA
+        2026-09-07 | rehearsal | all | Kyrie | PAP
+        2026-09-08 | rehearsal | all | Kyrie | PA
+        """,
+    )
+    expect run_command("list r --minimum 1") == printed("""
+      To sing a piece: at least 1 rehearsal of it, and 75% of those called to.
+
+      Gloria: 2 of 2 may sing
+        yes  soprano  Ann  attended 1 of 1; not called to 1
+        yes  bass     Dev  attended 1 of 1; not called to 1
+
+      Kyrie: 1 of 2 may sing
+        yes  soprano  Ann  attended 2 of 2
+        no   bass     Dev  attended 0 of 2, needs at least 1; missed 2026-09-07, 2026-09-08
+
+      Not counted for or against anyone:
+        2026-09-07 (line 3): 1 mark for 2 singers
+        2026-09-07 (line 7): 3 marks for 2 singers
+
+      Checked 6 evenings against the old reader.
+      """)
+  })
+}
+
+test "the notes keep to the dates, and a repeat is pointed out whatever --piece says"
+    with scenarios {
+  with_tool(() => {
+    write_file(
+      "r",
+      """
+        2026-09-01 | join | Ann | soprano
+        2026-09-02 | rehearsal | all | Sanctus | P
+        2026-09-07 | rehearsal | all | Gloria; Kyrie | P
+        2026-09-14 | rehearsal | all | Glorai; KYRIE | A
+        2026-09-21 | rehearsal | all | Gloria | P
+        2026-09-21 | rehearsal | all | Kyrie | P
+        2026-09-21 | rehearsal | all | Kyrie | P
+        2026-09-28 | rehearsal | all | Ave verum | PP
+        2026-10-05 | rehearsal | all | Credo | P
+        """,
+    )
+    expect run_command("list r --piece gloria --since 2026-09-07 --concert 2026-09-30")
+      == printed("""
+        To sing a piece: at least 2 rehearsals of it, and 75% of those called to.
+
+        Gloria: 1 of 1 may sing
+          yes  soprano  Ann  attended 2 of 2
+
+        Also rehearsed: Kyrie; Glorai; Ave verum
+
+        Not counted for or against anyone:
+          2026-09-28 (line 8): 2 marks for 1 singer
+
+        Worth checking:
+          2026-09-21 (line 7): may repeat line 6, and both count
+
+        Checked 6 evenings against the old reader.
+        """)
+  })
+}
+
 // Returns the bytes that it takes to list one piece, from an evening with this many pieces and
 // singers. Only one is listed, since the list itself has a row for each singer and piece.
 fn bytes_to_list(pieces: Size, singers: Size) -> Int {

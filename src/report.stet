@@ -1,7 +1,9 @@
 // Words what the command prints. A table or `replace_control_chars` makes the register's text safe
 // to show.
 import printf
+import time { Date }
 import unicode
+import ./doubts { Doubt, Note }
 import ./eligibility { Piece, Rule, Standing }
 import ./history { Evening }
 import ./register { Section }
@@ -111,6 +113,10 @@ fn introduction(rule: Rule) -> Text {
   "To sing a piece: at least {needed} of it, and {rule.percent}% of those called to.\n"
 }
 
+fn line_row(date: Date, line: Int, remark: Str) -> Text {
+  "  {date} (line {line}): {printf.replace_control_chars(remark)}\n"
+}
+
 // This paragraph and those below end with their blank line, and are empty if there's nothing to
 // say.
 fn also_rehearsed(titles: [Text]) -> Text {
@@ -121,13 +127,25 @@ fn also_rehearsed(titles: [Text]) -> Text {
 fn not_counted(evenings: [Evening]) -> Text {
   miscounted = evenings.filter(evening => evening.is_miscounted())
   if miscounted.is_empty() { return "" }
-  lines = miscounted.map(evening => "  {evening.date} (line {evening.line}): {miscount(evening)}\n")
+  lines = miscounted.map(evening => line_row(evening.date, evening.line, miscount(evening)))
   "Not counted for or against anyone:\n{lines.join("")}\n"
 }
 
-fn footnotes(evenings: [Evening], left_out: [Text]) -> Text {
+fn wording(doubt: Doubt) -> Text {
+  match doubt {
+    :may_repeat(line) => "may repeat line {line}, and both count"
+  }
+}
+
+fn worth_checking(notes: [Note]) -> Text {
+  if notes.is_empty() { return "" }
+  lines = notes.map(note => line_row(note.date, note.line, wording(note.doubt)))
+  "Worth checking:\n{lines.join("")}\n"
+}
+
+fn footnotes(evenings: [Evening], left_out: [Text], notes: [Note]) -> Text {
   checked = "Checked {evenings.size.with_noun("evening")} against the old reader.\n"
-  also_rehearsed(left_out) + not_counted(evenings) + checked
+  also_rehearsed(left_out) + not_counted(evenings) + worth_checking(notes) + checked
 }
 
 // `evenings` have all passed the check against the old reader, as the last line says.
@@ -137,13 +155,14 @@ pub fn concert_list(
   singers: [Singer],
   rule: Rule,
   left_out: [Text],
+  notes: [Note],
 ) -> Text {
   // Each piece's list is there in turn, for these singers and this rule, with nothing between. The
   // notes only follow them (rule 8).
   spec lists = pieces.map(piece => piece_list(piece, singers, rule))
   claim result
-    == introduction(rule) + "\n" + lists.join("\n") + "\n" + footnotes(evenings, left_out)
+    == introduction(rule) + "\n" + lists.join("\n") + "\n" + footnotes(evenings, left_out, notes)
 
   body = pieces.map(piece => piece_list(piece, singers, rule)).join("\n")
-  "{introduction(rule)}\n{body}\n{footnotes(evenings, left_out)}"
+  "{introduction(rule)}\n{body}\n{footnotes(evenings, left_out, notes)}"
 }

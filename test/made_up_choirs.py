@@ -25,7 +25,7 @@ SPACES = [" ", "  ", "\t", "\xa0", "\u2009", "\u202f", "\u3000", " \u200b "]
 INVISIBLE = "\xad\u061c\u200b\u200e\u200f\u202a\u202b\u202c\u202d\u202e\u2060\u2066\u2067\u2068\u2069\ufeff"
 
 # `miscount` is None unless the number of marks is wrong. `shown` is what `evening` should print.
-Evening = namedtuple("Evening", "date line titles miscount shown")
+Evening = namedtuple("Evening", "date line called titles miscount shown")
 
 # The options of `list`. A date may be None, and `titles` empty.
 Request = namedtuple("Request", "since concert titles minimum percent")
@@ -101,7 +101,7 @@ class Choir:
             shown.append(f"{position} {person.section} {person.name}" + ("" if miscount else f" {what}"))
             for piece in [] if miscount else {title.lower() for title in titles}:
                 person.record[piece].append((self.date, what))
-        self.evenings.append(Evening(self.date, len(self.lines), titles, miscount, shown))
+        self.evenings.append(Evening(self.date, len(self.lines), called, titles, miscount, shown))
 
     def live(self, steps):
         for _ in range(steps):
@@ -155,6 +155,8 @@ class Choir:
             lines += ["", f"Also rehearsed: {'; '.join(others)}"]
         if spoiled := [f"{e.date} (line {e.line}): {e.miscount}" for e in evenings if e.miscount]:
             lines += ["", "Not counted for or against anyone:", *spoiled]
+        if notes := sorted(repeats(evenings)):
+            lines += ["", "Worth checking:", *[f"{date} (line {line}): {text}" for line, date, text in notes]]
         return 0, lines + ["", f"Checked {plural(len(evenings), 'evening')} against the old reader."]
 
     def expected_evening(self, date):
@@ -163,6 +165,21 @@ class Choir:
 
     def date_near_an_evening(self):
         return self.rng.choice(self.evenings).date + datetime.timedelta(self.rng.choice([-1, 0, 0, 1]))
+
+
+def repeats(evenings):
+    counted = [evening for evening in evenings if not evening.miscount]
+    for at, evening in enumerate(counted):
+        if lines := [above.line for above in counted[:at] if overlap(above, evening)]:
+            yield evening.line, evening.date, f"may repeat line {lines[0]}, and both count"
+
+
+def overlap(a, b):
+    return (
+        a.date == b.date
+        and any(section in b.called for section in a.called)
+        and any(x.lower() == y.lower() for x in a.titles for y in b.titles)
+    )
 
 
 def is_since(date, request):
