@@ -103,7 +103,7 @@ fn list_concert(text: Str, concert: Concert) -> Text {
   singers = history.roster.singers()
   proof whole_register.list_is_true(entries, history, period, pieces, singers, rule)
   left_out = eligibility.left_out(evenings, pieces)
-  notes = doubts.repeats(evenings)
+  notes = doubts.find(entries, period, evenings)
   report.concert_list(evenings, pieces, singers, rule, left_out, notes)
 }
 

@@ -337,6 +337,110 @@ test "the notes keep to the dates, and a repeat is pointed out whatever --piece 
   })
 }
 
+test "a join that brings a former singer back names the line where they last left" with scenarios {
+  with_tool(() => {
+    write_file(
+      "r",
+      """
+        2026-09-01 | join | Sam Lee | soprano
+        2026-09-07 | rehearsal | all | Gloria | P
+        2026-09-08 | leave | Sam Lee
+        2026-09-10 | join | Sam Lee | soprano
+        2026-09-14 | rehearsal | all | Gloria | P
+        2026-09-15 | leave | Sam Lee
+        2026-09-20 | join | Sam Lee | bass
+        """,
+    )
+    expect run_command("list r") == printed("""
+      To sing a piece: at least 2 rehearsals of it, and 75% of those called to.
+
+      Gloria: 1 of 1 may sing
+        yes  bass  Sam Lee  attended 2 of 2
+
+      Worth checking:
+        2026-09-10 (line 4): Sam Lee is taken for the singer who left at line 3
+        2026-09-20 (line 7): Sam Lee is taken for the singer who left at line 6
+
+      Checked 2 evenings against the old reader.
+      """)
+  })
+}
+
+test "a newcomer under a name that was used is pointed out, in order among the repeats"
+    with scenarios {
+  with_tool(() => {
+    write_file(
+      "r",
+      """
+        2026-09-01 | join | Ann Lee | soprano
+        2026-09-01 | join | Bea Ortiz | alto
+        2026-09-07 | rehearsal | all | Gloria | PP
+        2026-09-08 | leave | Ann Lee
+        2026-09-08 | rename | Bea Ortiz | Bea Park
+        2026-09-09 | leave | Bea Park
+        2026-09-10 | join | ann  lee | soprano
+        2026-09-14 | rehearsal | all | Gloria | P
+        2026-09-14 | rehearsal | all | Gloria | P
+        2026-09-15 | join | Bea Ortiz | alto
+        """,
+    )
+    expect run_command("list r") == printed("""
+      To sing a piece: at least 2 rehearsals of it, and 75% of those called to.
+
+      Gloria: 1 of 2 may sing
+        yes  soprano  ann lee    attended 2 of 2; not in the choir for 1
+        no   alto     Bea Ortiz  attended 0 of 0, needs at least 2; not in the choir for 3
+
+      Worth checking:
+        2026-09-10 (line 7): ann lee is taken for a newcomer, though that name was used before
+        2026-09-14 (line 9): may repeat line 8, and both count
+        2026-09-15 (line 10): Bea Ortiz is taken for a newcomer, though that name was used before
+
+      Checked 3 evenings against the old reader.
+      """)
+  })
+}
+
+test "only a join in the dates gets a note, though the name was used before them" with scenarios {
+  with_tool(() => {
+    write_file(
+      "r",
+      """
+        2026-01-05 | join | Ann | soprano
+        2026-01-05 | join | Cy | tenor
+        2026-01-12 | rehearsal | all | Gloria | PP
+        2026-01-12 | rehearsal | all | Gloria | PP
+        2026-02-01 | leave | Ann
+        2026-02-01 | leave | Cy
+        2026-08-31 | join | Ann | soprano
+        2026-09-01 | join | CY | tenor
+        2026-09-07 | rehearsal | all | Gloria | PP
+        2026-09-08 | leave | CY
+        2026-10-01 | join | Cy | tenor
+        """,
+    )
+    expect run_command("list r --since 2026-09-01 --concert 2026-09-30") == printed("""
+      To sing a piece: at least 2 rehearsals of it, and 75% of those called to.
+
+      Gloria: 0 of 1 may sing
+        no  soprano  Ann  attended 1 of 1, needs at least 2
+
+      Worth checking:
+        2026-09-01 (line 8): CY is taken for a newcomer, though that name was used before
+
+      Checked 1 evening against the old reader.
+      """)
+  })
+}
+
+test "a name in a note is tidied and safe to show" {
+  lines = ["join|A \u{1b}[2J|alto", "rehearsal|all|Gloria|P", "leave|A \u{1b}[2J"]
+  rejoin = "join|{each("A", "a")}\u{a0}\u{1b}[2J|bass"
+  text = lines.map(line => "2026-09-07|{line}\n").join("") + "2026-09-07|{rejoin}"
+  list = list_concert(text, Concert { date: none, since: none, pieces: [] })
+  expect list.contains(" \u{fffd}[2J is taken for") and not list.contains("\u{1b}")
+}
+
 // Returns the bytes that it takes to list one piece, from an evening with this many pieces and
 // singers. Only one is listed, since the list itself has a row for each singer and piece.
 fn bytes_to_list(pieces: Size, singers: Size) -> Int {

@@ -134,6 +134,8 @@ fn not_counted(evenings: [Evening]) -> Text {
 fn wording(doubt: Doubt) -> Text {
   match doubt {
     :may_repeat(line) => "may repeat line {line}, and both count"
+    :former_singer(name, left_at) => "{name} is taken for the singer who left at line {left_at}"
+    :used_name(name) => "{name} is taken for a newcomer, though that name was used before"
   }
 }
 

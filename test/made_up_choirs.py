@@ -34,6 +34,7 @@ Request = namedtuple("Request", "since concert titles minimum percent")
 class Person:
     def __init__(self, name):
         self.name, self.section, self.arrival = name, None, None  # A former singer has no section.
+        self.names, self.left_at = [], None  # Each name that they've had, and the line where they last left.
         self.record = defaultdict(list)  # For each piece, a (date, what happened) for each evening.
 
 
@@ -42,6 +43,7 @@ class Choir:
         self.rng, self.names, self.pieces, self.uses_writer = rng, names, pieces, uses_writer
         self.date = datetime.date(1990, 1, 1)
         self.lines, self.people, self.evenings = [], [], []
+        self.join_notes = []  # A (line, date, text) for each join that's worth checking.
 
     def members(self):
         members = [person for person in self.people if person.section]
@@ -66,13 +68,26 @@ class Choir:
         person = by_name[name]
         if not person.section or (kind == "move" and section != person.section):
             self.write("move" if person.section else "join", retype(self.rng, name), section)
+            if not person.section:
+                self.note_join(person)
             person.section, person.arrival = section, len(self.lines)
         elif kind == "leave":
             self.write("leave", retype(self.rng, name))
-            person.section = None
+            person.section, person.left_at = None, len(self.lines)
         elif kind == "rename" and other not in by_name:
             self.write("rename", retype(self.rng, name), retype(self.rng, other))
             person.name = other
+            person.names.append(other)
+
+    def note_join(self, person):
+        taken_for = None
+        if person.left_at:
+            taken_for = f"the singer who left at line {person.left_at}"
+        elif any(name.lower() == person.name.lower() for other in self.people for name in other.names):
+            taken_for = "a newcomer, though that name was used before"
+        if taken_for:
+            self.join_notes.append((len(self.lines), self.date, f"{person.name} is taken for {taken_for}"))
+        person.names.append(person.name)
 
     def rehearse(self):
         rng, members = self.rng, self.members()
@@ -155,7 +170,8 @@ class Choir:
             lines += ["", f"Also rehearsed: {'; '.join(others)}"]
         if spoiled := [f"{e.date} (line {e.line}): {e.miscount}" for e in evenings if e.miscount]:
             lines += ["", "Not counted for or against anyone:", *spoiled]
-        if notes := sorted(repeats(evenings)):
+        joins = [(line, date, text) for line, date, text in self.join_notes if is_since(date, request)]
+        if notes := sorted([*repeats(evenings), *joins]):
             lines += ["", "Worth checking:", *[f"{date} (line {line}): {text}" for line, date, text in notes]]
         return 0, lines + ["", f"Checked {plural(len(evenings), 'evening')} against the old reader."]
 
@@ -249,6 +265,10 @@ def compare(seed, steps, names, pieces, uses_writer):
 # With few names, singers often come back, and take names that others gave up.
 for seed in range(80):
     compare(seed, seed, ["Ann", "Bo Li", "Cy", "Dee", "Zoë", "Ōta"], ["Kyrie", "Ave verum", "Été"], True)
+
+# Names that differ only in case are different singers, but count as used.
+for seed in range(80, 100):
+    compare(seed, seed - 50, ["Bo Li", "bo li", "BO LI", "Zoë", "ZOË"], ["Kyrie", "Été"], True)
 
 # Decades of a large choir: about 3,000 evenings, 200 singers and 300 pieces.
 compare(0, 6000, [f"Singer {n}" for n in range(280)], [f"Piece {n}" for n in range(300)], False)
