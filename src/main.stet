@@ -71,6 +71,17 @@ fn list_concert(text: Str, concert: Concert) -> Text {
     eligibility.accounts_for_each_piece(counted, listed, also)
   }
 
+  // The lines worth checking are looked for from the top of the register to the concert.
+  claim before doubts.find(lines, dates, _) {
+    dates == concert.period()
+      and register.parse(text) returns parsed
+      and lines == up_to(parsed, concert.date)
+  }
+
+  claim before report.concert_list(counted, _, _, _, _, noted) {
+    any doubts.find(_, _, source) returned found { source == counted and found == noted }
+  }
+
   // It's for the roster of the concert's day, with the limits that were asked for, and each verdict
   // is the one that the register's lines give.
   claim before report.concert_list(_, pieces, singers, rule, _, _) {

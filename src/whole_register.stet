@@ -4,6 +4,7 @@ part proofs/whole_register
 import time { Date }
 import unicode
 import ./attendance
+import ./doubts
 import ./eligibility { Piece, Rule, Standing }
 import ./history { Evening, History }
 import ./period { Period }
@@ -56,6 +57,20 @@ pub proof fn only_called_members_are_marked(entries: [Entry], at: Size, name: Te
     and rehearsal.called.has(section)
 
   members_follow_their_lines(entries, at)
+}
+
+// The notes take a join for a former singer's exactly when the rulebook does. So nobody comes by
+// earlier marks without that note, and nobody who starts with no marks has it.
+pub proof fn notes_know_who_returns(entries: [Entry], at: Size, name: Text) {
+  require rulebook.all_fit(entries), at < entries.size
+  require entries[at].event is :change(:join(who, _)) and who == name
+
+  claim (doubts.away_since(entries, at, name) is not none)
+    == choir_above(entries, at).known.has(name)
+
+  prove rulebook.fits_at(entries, at)
+
+  former_singers_are_away(entries, at, name)
 }
 
 // The dates of the rehearsals among the first `count` entries that are in the period, have the

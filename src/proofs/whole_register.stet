@@ -81,6 +81,20 @@ proof fn members_follow_their_lines(entries: [Entry], at: Int) {
   }
 }
 
+proof fn former_singers_are_away(entries: [Entry], at: Int, name: Text) {
+  require rulebook.all_fit(entries), 0 <= at <= entries.size
+
+  spec choir = choir_above(entries, at)
+  claim (doubts.away_since(entries, at, name) is not none)
+    == (choir.known.has(name) and rulebook.position(choir.members, name) is none)
+
+  if at > 0 {
+    former_singers_are_away(entries, at - 1, name)
+    always_sound(entries, at - 1)
+    prove rulebook.fits_at(entries, at - 1)
+  }
+}
+
 proof fn dates_agree(
   entries: [Entry],
   replayed: History,
