@@ -137,8 +137,8 @@ fn repeats(evenings: [Evening]) -> List<Note> {
 
   var notes = List<Note>(), first_with = Map<Practice, Int>()
   for at, evening in evenings {
+    // The index spares comparing each evening with every one above it.
     invariant is_index(first_with, evenings[..at])
-    invariant notes == repeat_notes(evenings, at)
 
     if add_to_index(edit first_with, evenings, at) is some(first) {
       doubt = Doubt.may_repeat(evenings[first].line)

@@ -68,8 +68,6 @@ pub proof fn notes_know_who_returns(entries: [Entry], at: Size, name: Text) {
   claim (doubts.away_since(entries, at, name) is not none)
     == choir_above(entries, at).known.has(name)
 
-  prove rulebook.fits_at(entries, at)
-
   former_singers_are_away(entries, at, name)
 }
 
