@@ -20,6 +20,8 @@ The second of those prints:
       no   tenor    Finn Berg  attended 1 of 1, needs at least 2; not in the choir for 2
       no   bass     Dev Rao    attended 2 of 3, below 75%; missed 2026-09-07
 
+    Also rehearsed: Ave verum
+
     Not counted for or against anyone:
       2026-09-28 (line 12): 4 marks for 5 singers
 
@@ -36,6 +38,21 @@ The second of those prints:
 `evening` shows who held each position at a date's rehearsals, which helps in mending a line with the wrong number of marks.
 
 The exit code is 1 for a mistake in the register, 2 for a wrong command line, an unreadable file or nothing to show, 3 if output was lost, and 4 if the old reader disagrees.
+
+## The notes, and putting the register right
+The register can't tell what you meant, so `list` counts every line as it stands, and says where to look. The notes cover the dates from `--since` to `--concert`, and change no verdict, count, reason or exit code. If a line is right, leave it, and its note stays. If it's wrong, mend it in an editor, since the writer only adds lines, and run `list` again.
+
+**`Also rehearsed: Ave verum; Glorai`** names the pieces that `--piece` left out. If one is a misspelling of a listed piece, its evenings aren't counted for that piece. Search the register for it, and correct the title.
+
+**`Worth checking:`** has a row with the date and number of each of these lines, whatever `--piece` says, and even if the singer has left:
+
+- **`may repeat line M, and both count`.** This rehearsal shares its date, a called section and a piece with line M. If you entered one evening twice, keep the line with the right marks, and delete the other or put `#` before it. A rehearsal with the wrong number of marks counts for nothing, so it's never either of the two.
+- **`NAME is taken for the singer who left at line M`.** Whoever joined here has that singer's marks. If it's someone else, give them a name that nobody has had, such as "Sam Lee (bass)", on the join line and on any later line that means them. Adding a `rename` doesn't help, since the marks follow it.
+- **`NAME is taken for a newcomer, though that name was used before`.** Whoever joined here starts with no marks, but someone had that name on a line above, perhaps in other capitals or before a change of name. If it's a former singer coming back, write the name exactly as it was when they left, on the join line and on any later line that means them. The note then says that they're taken for that singer. To list them under another name, add a `rename`.
+
+Correcting a name in those ways moves nobody, so the marks stay as they are.
+
+A slip of another kind gets no note. A returning singer whose name is misspelled, as "Anne Lee" for "Ann Lee", starts again with no marks, and nothing says so. Nor is there a note for a wrong mark, or for an evening that's entered again under another date.
 
 ## The register
 It's UTF-8 text, in date order, and its lines end with LF or CR LF. Blank lines and those that begin with `#` are skipped.
@@ -63,14 +80,17 @@ src/rulebook.stet says what a register means, in names, sections and positions, 
 - Nobody is counted absent or present before they joined, while they were away, at another section's rehearsal or on an evening with the wrong number of marks.
 - A piece gets each of its evenings in the dates once, and no others. The pieces are those of `--piece`, or without it, each one that was rehearsed in the dates.
 - For each piece, the list has a row for each singer on the concert's roster. It says "yes" beside their name exactly when their marks reach both limits, and never without a mark of present. The number who may sing is the number of those rows. Attending more never costs a singer their place.
+- Each piece that was rehearsed in the dates is either listed or among those that are also rehearsed, and never both.
+- The notes change no verdict, count or reason: the pieces' lists are made without them.
+- The lines worth checking are just the repeats and joins described above, each with the right name or line M, in the register's order. A join is noted as a former singer's exactly when it brings one back.
 - Apart from help, nothing goes to standard output until the check below has passed. That check gives the old reader the same text, and covers every evening that's used.
 
 The parser is proved to give one entry for each line that isn't blank or a comment, and to accept only lines that are in date order.
 
-**Where the proofs stop:** they don't cover how the text is split into lines, what the parser makes of a line's fields, or the reading of the command line. They end at a row's cells, before those are laid out as a table. They don't say which spellings are the same name or title, and they assume that the code doesn't panic or run out of memory. They don't show that a good register gets a list, since the parser or the old reader could refuse it.
+**Where the proofs stop:** they don't cover how the text is split into lines, what the parser makes of a line's fields, or the reading of the command line. They end at a row's cells, before those are laid out as a table, and at what the notes are about, before they're worded and added to the list. They don't say which spellings are the same name or title, and they assume that the code doesn't panic or run out of memory. They don't show that a good register gets a list, since the parser or the old reader could refuse it.
 
 **Checked on every run:** the old reader finds just the same rehearsal lines in the dates, and gives each the same date, sections, pieces, marks and singer in each position. It knows nothing of who a singer was on other evenings, or of eligibility, and isn't asked about changes below the last evening.
 
-**Only tested:** splitting the lines and parsing their fields, which spellings are the same, the options, the layout, the wording of reasons and headings, the counts after "not in the choir for" and "not called to", the notes at the end of the list, the spelling of titles and their order without `--piece`, what `evening` shows, the exit codes and all of the Python. The whole output of both commands is compared with a separate model on made-up choirs, with and without `--concert`, `--since` and `--piece`, and with names and titles typed in many ways. The writer is tested with a disk that fills at each byte of a line.
+**Only tested:** splitting the lines and parsing their fields, which spellings are the same, the options, the layout, the wording of reasons and headings, the counts after "not in the choir for" and "not called to", the "Not counted" and "Checked" paragraphs, the printing of the notes, the spelling of titles and their order without `--piece` or after "Also rehearsed", what `evening` shows, the exit codes and all of the Python. The whole output of both commands is compared with a separate model on made-up choirs, with and without `--concert`, `--since` and `--piece`, and with names and titles typed in many ways. The writer is tested with a disk that fills at each byte of a line. Another test counts the bytes that a list allocates, to see that they don't grow with an evening's pieces times its roster. The list itself is held in memory, and has a row for each singer and listed piece, with each date that they missed.
 
 The largest made-up choir has 3,000 evenings and 200 singers, and its list takes about 5 seconds. The old reader replays every change for each evening, so twice the years take about four times as long. `--since` avoids that.
