@@ -9,16 +9,18 @@ None.
 3. I'm never counted absent before I joined, or while I was away from the choir.
 4. I'm never counted absent from another section's rehearsal.
 5. An evening with the wrong number of marks counts neither for nor against anyone.
-6. I may sing a piece exactly when I've rehearsed it enough, and never if I haven't rehearsed it.
+6. I may sing a piece exactly when I've rehearsed it enough, counting my excuses and make-ups, or the director allows it. Whatever the rulings, I never may without a counted mark of present for it.
 7. The secretary never gets a list that rests on an evening which the old reader reads differently, or that leaves out one which it finds in the dates.
-8. The notes, "Also rehearsed" and "Worth checking", change no verdict, count or reason.
+8. The notes, "Also rehearsed", "Worth checking" and "Rulings not used", change no verdict, count or reason.
 9. Every piece that was rehearsed in the dates is either listed or named as also rehearsed, and never both.
 10. Memory doesn't grow with the number of pieces on an evening times the size of its roster.
+11. A ruling about me follows me as my marks do, and changes nobody else's verdict or reason.
+12. Adding an excuse, a make-up or an allowance never costs anyone their place.
 
 ## Other rules
 "In the dates" means from `--since` to `--concert`.
 
-- A singer needs at least 2 rehearsals of a piece, and at least 75% of those that they were called to. Options change both.
+- A singer needs at least 2 rehearsals of a piece, and at least 75% of those that they were called to. Options change both, and a piece's last `limits` ruling replaces them, even if it's stricter.
 - Roster order is sopranos, altos, tenors and basses, each in the order that they came to the section. Leaving closes the gap, and a change of name moves nobody.
 - Everyone on the roster has a mark at a section's rehearsal, as at any other. The marks of the sections that weren't called are ignored, so sitting in on another section earns nothing either.
 - Someone who joins under a former singer's name is that singer. They get their marks back, and aren't absent for the time away. The join gets a note, which names the line where they last left.
@@ -38,3 +40,12 @@ None.
 - A piece that was rehearsed only on evenings with the wrong number of marks is listed, and nobody may sing it.
 - Singers who have left aren't listed.
 - When the writer reports an error, such as a full disk, it has added nothing, so it's safe to try again. After a power cut, look at the last line, since a part of one can't be told from a whole one.
+- A ruling's NAME is whoever has that name on the roster at the end of its date. So it can't name someone who left that day, or use a name that was given up that day.
+- An excuse covers every absence on its days, before or after its date. A make-up takes one absence from one piece, on or before its date: the earliest that isn't excused, or else the earliest that is. Make-ups apply in the file's order, after all excuses.
+- Two rehearsals that were missed on one day are two absences. One excuse covers both, but each needs its own make-up.
+- Missing an evening that has no pieces is no absence, so there's nothing in it to excuse.
+- Make-ups and allowances need a counted mark of present for the piece in the dates, which may be later than the ruling.
+- Rulings after `--concert` only have to be well formed and in date order. Those before `--since` are all checked, but only their excuses and limits apply.
+- "Rulings not used" covers the rulings that are dated in the dates, whatever `--piece` says and even if the singer has left. An allowance that isn't needed, an excuse that repeats another and limits that a later line replaces aren't among them.
+- A ruling's MINIMUM and PERCENT are written as the options are, so "50%" is a mistake.
+- A mistake in the rulings refuses the whole list. One in the register is named before it, and a malformed ruling before a name that isn't on the roster. A rulings file that isn't UTF-8 is unreadable, as a register is.
