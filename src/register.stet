@@ -31,7 +31,7 @@ pub data BadLine { line: Int, problem: Problem }
 
 const blanks = ascii_set(" \t\r")
 
-fn lines_of(text: Str) -> List<Str> { text.trim_prefix("\u{feff}").lines() }
+pub fn lines_of(text: Str) -> List<Str> { text.trim_prefix("\u{feff}").lines() }
 
 // An editor may show these as the end of a line, and so show what follows as a line of its own.
 fn is_line_break(c: Char) -> Bool {
@@ -39,8 +39,18 @@ fn is_line_break(c: Char) -> Bool {
 }
 
 // Only a blank line or a comment says nothing.
-spec fn is_written(line: Str) -> Bool {
+pub spec fn is_written(line: Str) -> Bool {
   line.trim_chars(blanks).first() is some(first) and first != '#'
+}
+
+// Returns none for a blank line or a comment.
+pub fn fields_of(line: Str) -> List<Str>? {
+  claim if succeeds { (result is not none) == is_written(line) }
+
+  written = line.trim_chars(blanks)
+  if written.chars.any(is_line_break) { fail Problem.stray_break }
+  if written.is_empty() or written.starts_with("#") { return none }
+  written.split('|').map(field => field.trim_chars(blanks))
 }
 
 pub fn parse(text: Str) -> List<Entry> {
@@ -55,13 +65,10 @@ pub fn parse(text: Str) -> List<Entry> {
   }
 
   var entries = List<Entry>()
-  for index, padded in lines_of(text) {
+  for index, written in lines_of(text) {
     line = index + 1
-    written = padded.trim_chars(blanks)
-    if written.chars.any(is_line_break) { fail BadLine { line, problem: :stray_break } }
-    if written.is_empty() or written.starts_with("#") { continue }
-
-    entry = parse_entry(line, written) catch problem { fail BadLine { line, problem } }
+    found = parse_entry(line, written) catch problem { fail BadLine { line, problem } }
+    entry = found else continue
     if entries.last() is some(above) and entry.date < above.date {
       fail BadLine { line, problem: :out_of_order }
     }
@@ -78,8 +85,8 @@ pub spec fn in_date_order(entries: [Entry]) -> Bool {
   }
 }
 
-fn parse_entry(line: Int, written: Str) -> Entry {
-  fields = written.split('|').map(field => field.trim_chars(blanks))
+fn parse_entry(line: Int, written: Str) -> Entry? {
+  fields = try fields_of(written)
   event: Event = match fields {
     [_, "join", name, section] => :change(:join(parse_name(name), parse_section(section)))
     [_, "leave", name] => :change(:leave(parse_name(name)))
@@ -89,11 +96,12 @@ fn parse_entry(line: Int, written: Str) -> Entry {
     else => fail Problem.bad_fields
   }
 
-  date = Date.parse(fields[0]) else fail Problem.bad_date
-  Entry { line, date, event }
+  Entry { line, date: parse_date(fields[0]), event }
 }
 
-fn parse_name(field: Str) -> Text {
+pub fn parse_date(field: Str) -> Date { Date.parse(field) else fail Problem.bad_date }
+
+pub fn parse_name(field: Str) -> Text {
   name = spelling.tidy(field)
   if name.is_empty() { fail Problem.empty_name }
   name
