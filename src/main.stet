@@ -8,9 +8,11 @@ import ./cross_check { CheckError }
 import ./doubts
 import ./eligibility { Minimum, NeverRehearsed, Percent, Rule }
 import ./history { BadChange, History }
+import ./identity
 import ./period { Period }
 import ./register { BadLine, Entry }
 import ./report
+import ./rulings { BadRuling }
 import ./spelling
 import ./whole_register
 
@@ -20,17 +22,21 @@ type Command =
   | evening(register: cli.File, date: Date)  // show who held each position at a date's rehearsals
 
 data Concert {
-  date: Date?,            // use the roster of this day, and ignore later lines
-  since: Date?,           // ignore rehearsals before this day
-  pieces: List<Text>,     // list only this piece
-  minimum: Minimum = 2,   // how many rehearsals of a piece a singer needs
-  percent: Percent = 75,  // the share that they need of those they were called to
+  date: Date?,                // use the roster of this day, and ignore later lines
+  since: Date?,               // ignore rehearsals before this day
+  pieces: List<Text>,         // list only this piece
+  minimum: Minimum = 2,       // how many rehearsals of a piece a singer needs
+  percent: Percent = 75,      // the share that they need of those they were called to
+  rulings: cli.File? = none,  // apply the director's excuses, make-ups, allowances and limits
 }
 
 Command is cli.Cli
 
 Concert is cli.Cli {
-  date as "--concert DATE", since as "--since DATE", pieces as "--piece TITLE"
+  date as "--concert DATE",
+  since as "--since DATE",
+  pieces as "--piece TITLE",
+  rulings as "--rulings FILE"
 }
 
 // Rule 7. Apart from help, all that's printed is a command's answer, once the check has passed.
@@ -53,7 +59,7 @@ spec fn up_to(entries: [Entry], last: Date?) -> [Entry] {
   entries.filter(entry => last is not some(date) or entry.date <= date)
 }
 
-fn list_concert(text: Str, concert: Concert) -> Text {
+fn list_concert(text: Str, concert: Concert, rulings_text: Str = "") -> Text {
   // The list is made only from evenings that passed the check against the old reader.
   claim before eligibility.programme(counted, titles) {
     titles == concert.pieces.map(spelling.tidy)
@@ -104,6 +110,9 @@ fn list_concert(text: Str, concert: Concert) -> Text {
   var entries = register.parse(text)
   if concert.date is some(last) { entries.retain(entry => entry.date <= last) }
   history = History.replay(entries)
+  var written = rulings.parse(rulings_text)
+  if concert.date is some(last) { written.retain(ruling => ruling.date <= last) }
+  _ = identity.resolve(written, entries)
   period = concert.period()
   evenings = history.evenings.filter(evening => period.has(evening.date))
   cross_check.check(text, period, evenings)
@@ -133,15 +142,31 @@ fn show_evening(text: Str, date: Date) -> Text {
 }
 
 fn run(command: Command) -> Text {
-  // The answer to `list` is the list for the text that was read and the options that were given.
+  // The answer to `list` is the list for the texts that were read and the options that were given.
   claim if succeeds and command is :list(_, asked) {
-    any list_concert(text, concert) returned list {
-      result == list and concert == asked and any io.read_text(_, _) returned read { read == text }
+    any list_concert(text, concert, rulings_text) returned list {
+      result == list
+        and concert == asked
+        and (any io.read_text(_, _) returned read { read == text })
+        and if asked.rulings is none {
+          rulings_text == ""
+        } else {
+          any io.read_text(_, _) returned read { read == rulings_text }
+        }
     }
   }
 
   match command {
-    :list(file, concert) => list_concert(io.read_text(file.path()), concert)
+    :list(file, concert) => {
+      text = io.read_text(file.path())
+      rulings_text: Text = if concert.rulings is some(given) {
+        io.read_text(given.path())
+      } else {
+        ""
+      }
+
+      list_concert(text, concert, rulings_text)
+    }
     :evening(file, date) => show_evening(io.read_text(file.path()), date)
   }
 }
@@ -157,6 +182,7 @@ fn main() -> u8 {
     return match failure {
       BadLine(bad) => report_error(1, "line {bad.line}: {bad.problem.message}")
       BadChange(bad) => report_error(1, "line {bad.line}: {bad.misfit.message}")
+      BadRuling(bad) => report_error(1, "rulings line {bad.line}: {bad.message}")
       io.Error(e) => report_error(2, "{e}")
       NotFound(e) => report_error(2, e.message)
       NeverRehearsed(e) => report_error(2, "found no rehearsal of {e.title}")

@@ -458,3 +458,54 @@ test "more pieces on an evening take no more memory in a large choir than in a s
   in_large = bytes_to_list(51, 201) - bytes_to_list(1, 201)
   expect in_large - in_small < 50 * 200 / 2
 }
+
+fn list_with(register_text: Str, rulings_text: Str, options: Str = "") -> CommandResult {
+  write_file("r", register_text)
+  write_file("u", rulings_text)
+  run_command("list r --rulings u {options}")
+}
+
+test "rulings that can't be read are refused, and an empty file changes nothing" with scenarios {
+  with_tool(() => {
+    write_file("latin", [u8(0xeb)])
+    write_file("empty", "")
+    expect run_command("list autumn --rulings x") == refused(2, "\"x\": no such file or folder")
+    expect run_command("list autumn --rulings latin").exit_code == 2
+    expect run_command("list autumn --rulings empty") == run_command("list autumn")
+    expect run_command("evening autumn 2026-09-07 --rulings empty").exit_code == 2
+  })
+}
+
+test "a ruling before --since still has to name someone on that day's roster" with scenarios {
+  register_text = """
+    2026-09-01 | join | Ann Lee | soprano
+    2026-09-07 | rehearsal | all | Gloria | P
+    2026-09-10 | rename | Ann Lee | Ann Park
+    2026-09-14 | rehearsal | all | Gloria | A
+    """
+  rulings_text = """
+    2026-09-09 | allow | Ann Lee | Gloria
+    2026-09-10 | allow | Ann Lee | Gloria
+    """
+  with_tool(() => {
+    expect list_with(register_text, rulings_text, "--since 2026-09-12")
+      == refused(1, "rulings line 2: nobody on the roster has that name")
+  })
+}
+
+test "a ruling after --concert still has to be well formed" with scenarios {
+  register_text = """
+    2026-09-01 | join | Ann Lee | soprano
+    2026-09-07 | rehearsal | all | Gloria | P
+    2026-09-10 | rename | Ann Lee | Ann Park
+    2026-09-14 | rehearsal | all | Gloria | A
+    """
+  rulings_text = """
+    2026-09-15 | makeup | Ann Park | Gloria
+    2026-10-01 | excuse | Ann Park | 2026-10-12 | 2026-10-05
+    """
+  with_tool(() => {
+    expect list_with(register_text, rulings_text, "--concert 2026-09-30")
+      == refused(1, "rulings line 2: the first day is after the last")
+  })
+}

@@ -70,6 +70,9 @@ pub fn Roster.singers(self) -> List<Singer> {
   @seats.map(seat => Singer { id: seat.id, name: @names[seat.id], section: seat.section })
 }
 
+// Returns none for a former singer too.
+pub fn Roster.id_of(self, name: Str) -> SingerId? { @seats[try @position_of(name)].id }
+
 pub fn Roster.apply(edit self, change: Change) {
   claim succeeds == rulebook.fits((old self).choir(), change)
   claim if succeeds { @choir() == rulebook.after((old self).choir(), change) }
