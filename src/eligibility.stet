@@ -58,7 +58,7 @@ pub spec fn evenings_of(evenings: [Evening], key: Text) -> [Evening] {
 }
 
 // Finds the pieces by their titles' keys, in the order that they were first rehearsed.
-fn pieces_by_key(evenings: [Evening]) -> Map<Text, Piece> {
+pub fn pieces_by_key(evenings: [Evening]) -> Map<Text, Piece> {
   claim is_keyed(result)
   claim every key: Text { evenings_under(result, key) == evenings_of(evenings, key) }
 

@@ -14,6 +14,8 @@ import ./register { BadLine, Entry }
 import ./report
 import ./rulings { BadRuling }
 import ./spelling
+import ./terms { Terms }
+import ./unused
 import ./whole_register
 
 // Reads a choir's attendance register.
@@ -68,12 +70,12 @@ fn list_concert(text: Str, concert: Concert, rulings_text: Str = "") -> Text {
       }
   }
 
-  claim before report.concert_list(counted, listed, _, _, _, _) {
+  claim before report.concert_list(counted, listed, _, _, _, _, _) {
     any eligibility.programme(source, _) returned found { source == counted and found == listed }
   }
 
   // Rule 9. Each piece of those evenings is listed or named as also rehearsed, and never both.
-  claim before report.concert_list(counted, listed, _, _, also, _) {
+  claim before report.concert_list(counted, listed, _, _, also, _, _) {
     eligibility.accounts_for_each_piece(counted, listed, also)
   }
 
@@ -84,27 +86,27 @@ fn list_concert(text: Str, concert: Concert, rulings_text: Str = "") -> Text {
       and lines == up_to(parsed, concert.date)
   }
 
-  claim before report.concert_list(counted, _, _, _, _, noted) {
+  claim before report.concert_list(counted, _, _, _, _, noted, _) {
     any doubts.find(_, _, source) returned found { source == counted and found == noted }
   }
 
   // It's for the roster of the concert's day, with the limits that were asked for, and each verdict
   // is the one that the register's lines give.
-  claim before report.concert_list(_, pieces, singers, rule, _, _) {
-    rule.minimum == concert.minimum
-      and rule.percent == concert.percent
+  claim before report.concert_list(_, pieces, singers, terms, _, _, _) {
+    terms.usual.minimum == concert.minimum
+      and terms.usual.percent == concert.percent
       and register.parse(text) returns parsed
       and whole_register.is_true_list(
         up_to(parsed, concert.date),
         concert.period(),
         pieces,
         singers,
-        rule,
+        terms.usual,
       )
   }
 
   claim if succeeds {
-    any report.concert_list(_, _, _, _, _, _) returned list { result == list }
+    any report.concert_list(_, _, _, _, _, _, _) returned list { result == list }
   }
 
   var entries = register.parse(text)
@@ -112,7 +114,7 @@ fn list_concert(text: Str, concert: Concert, rulings_text: Str = "") -> Text {
   history = History.replay(entries)
   var written = rulings.parse(rulings_text)
   if concert.date is some(last) { written.retain(ruling => ruling.date <= last) }
-  _ = identity.resolve(written, entries)
+  resolved = identity.resolve(written, entries)
   period = concert.period()
   evenings = history.evenings.filter(evening => period.has(evening.date))
   cross_check.check(text, period, evenings)
@@ -120,11 +122,13 @@ fn list_concert(text: Str, concert: Concert, rulings_text: Str = "") -> Text {
   pieces = eligibility.programme(evenings, concert.pieces.map(spelling.tidy))
   if pieces.is_empty() { fail NotFound { message: "found no rehearsal of any piece" } }
   rule = Rule { minimum: concert.minimum, percent: concert.percent }
+  terms = Terms.new(rule, resolved)
   singers = history.roster.singers()
   proof whole_register.list_is_true(entries, history, period, pieces, singers, rule)
   left_out = eligibility.left_out(evenings, pieces)
   notes = doubts.find(entries, period, evenings)
-  report.concert_list(evenings, pieces, singers, rule, left_out, notes)
+  not_used = unused.find(resolved, period, evenings)
+  report.concert_list(evenings, pieces, singers, terms, left_out, notes, not_used)
 }
 
 fn show_evening(text: Str, date: Date) -> Text {

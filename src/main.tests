@@ -509,3 +509,48 @@ test "a ruling after --concert still has to be well formed" with scenarios {
       == refused(1, "rulings line 2: the first day is after the last")
   })
 }
+
+test "a piece's last limits replace the options, and show in its heading" with scenarios {
+  register_text = """
+    2026-09-01 | join | Ann | soprano
+    2026-09-01 | join | Bea | alto
+    2026-09-07 | rehearsal | all | Gloria; Kyrie | PA
+    2026-09-14 | rehearsal | all | Gloria; Kyrie | PP
+    2026-09-21 | rehearsal | all | Gloria; Kyrie; Carol | PA
+    2026-09-28 | rehearsal | all | Gloria; Kyrie | AP
+    """
+  rulings_text = """
+    2026-09-01 | limits | Gloria | 4 | 100
+    2026-09-22 | limits | CAROL | 1 | 50
+    2026-09-29 | limits | gloria | 2 | 60
+    2026-09-29 | limits | Kyrei | 1 | 0
+    """
+  with_tool(() => {
+    expect list_with(register_text, rulings_text, "--minimum 3 --percent 100") == printed("""
+      To sing a piece: at least 3 rehearsals of it, and 100% of those called to.
+
+      Gloria: 1 of 2 may sing (at least 2 rehearsals, and 60%)
+        yes  soprano  Ann  attended 3 of 4; missed 2026-09-28
+        no   alto     Bea  attended 2 of 4, below 60%; missed 2026-09-07, 2026-09-21
+
+      Kyrie: 0 of 2 may sing
+        no  soprano  Ann  attended 3 of 4, below 100%; missed 2026-09-28
+        no  alto     Bea  attended 2 of 4, needs at least 3; missed 2026-09-07, 2026-09-21
+
+      Carol: 1 of 2 may sing (at least 1 rehearsal, and 50%)
+        yes  soprano  Ann  attended 1 of 1
+        no   alto     Bea  attended 0 of 1, needs at least 1; missed 2026-09-21
+
+      Rulings not used:
+        2026-09-29 (line 4): no rehearsal of Kyrei
+
+      Checked 4 evenings against the old reader.
+      """)
+  })
+}
+
+test "the title in a ruling that wasn't used is tidied and safe to show" {
+  concert = Concert { date: none, since: none, pieces: [] }
+  list = list_concert(autumn.utf8_lossy(), concert, "2026-09-07|limits|A\u{a0} b\u{1b}[2J|1|0")
+  expect list.contains("\n  2026-09-07 (line 1): no rehearsal of A b\u{fffd}[2J\n\nChecked")
+}

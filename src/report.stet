@@ -8,6 +8,8 @@ import ./eligibility { Piece, Rule, Standing }
 import ./history { Evening }
 import ./register { Section }
 import ./roster { Singer }
+import ./terms { Terms }
+import ./unused { Lack, Unused }
 
 fn indented_table(rows: [List<Text>], alignments: [unicode.Align]) -> Text {
   unicode.format_table(rows, alignments).lines().map(line => "  {line}\n").join("")
@@ -65,47 +67,49 @@ fn reason(standing: Standing, rule: Rule) -> Text {
   text
 }
 
-fn answer_rows(piece: Piece, singers: [Singer], rule: Rule) -> List<List<Text>> {
+fn answer_rows(piece: Piece, singers: [Singer], terms: Terms) -> List<List<Text>> {
   // Each singer has one row, which has "yes" beside their name exactly when they may sing.
   claim result.size == singers.size
   claim every at, singer in singers {
-    standing = eligibility.standing(piece, singer, rule)
+    standing = terms.standing(piece, singer)
     result[at] is [answer, section, name, why]
       and answer == (if standing.verdict == :may_sing { "yes" } else { "no" })
       and section == singer.section.name
       and name == singer.name
-      and why == reason(standing, rule)
+      and why == reason(standing, terms.rule(piece))
   }
 
   var rows = List<List<Text>>()
   for singer in singers {
-    standing = eligibility.standing(piece, singer, rule)
+    standing = terms.standing(piece, singer)
     rows.push([
       if standing.verdict == :may_sing { "yes" } else { "no" },
       singer.section.name,
       singer.name,
-      reason(standing, rule),
+      reason(standing, terms.rule(piece)),
     ])
   }
 
   rows
 }
 
-fn piece_heading(title: Str, eligible: Size, singers: Size) -> Text {
-  "{printf.replace_control_chars(title)}: {eligible} of {singers} may sing\n"
+fn piece_heading(title: Str, eligible: Size, singers: Size, own_rule: Rule?) -> Text {
+  heading = "{printf.replace_control_chars(title)}: {eligible} of {singers} may sing"
+  rule = own_rule else return "{heading}\n"
+  "{heading} (at least {rule.minimum.with_noun("rehearsal")}, and {rule.percent}%)\n"
 }
 
-fn piece_list(piece: Piece, singers: [Singer], rule: Rule) -> Text {
+fn piece_list(piece: Piece, singers: [Singer], terms: Terms) -> Text {
   // The heading counts those who may sing, and the table below it is made from `answer_rows`.
-  spec may_sing =
-    singers.count(singer => eligibility.standing(piece, singer, rule).verdict == :may_sing)
+  spec may_sing = singers.count(singer => terms.standing(piece, singer).verdict == :may_sing)
   claim result
-    == piece_heading(piece.title, may_sing, singers.size)
-      + indented_table(answer_rows(piece, singers, rule), [])
+    == piece_heading(piece.title, may_sing, singers.size, terms.own_rule(piece))
+      + indented_table(answer_rows(piece, singers, terms), [])
 
-  rows = answer_rows(piece, singers, rule)
+  rows = answer_rows(piece, singers, terms)
   eligible = rows.count(row => row[0] == "yes")
-  piece_heading(piece.title, eligible, singers.size) + indented_table(rows, [])
+  piece_heading(piece.title, eligible, singers.size, terms.own_rule(piece))
+    + indented_table(rows, [])
 }
 
 fn introduction(rule: Rule) -> Text {
@@ -145,9 +149,25 @@ fn worth_checking(notes: [Note]) -> Text {
   "Worth checking:\n{lines.join("")}\n"
 }
 
-fn footnotes(evenings: [Evening], left_out: [Text], notes: [Note]) -> Text {
+fn lack_wording(lack: Lack) -> Text {
+  match lack {
+    :no_rehearsal(title) => "no rehearsal of {title}"
+  }
+}
+
+fn rulings_not_used(not_used: [Unused]) -> Text {
+  if not_used.is_empty() { return "" }
+  lines = not_used.map(ruling => line_row(ruling.date, ruling.line, lack_wording(ruling.lack)))
+  "Rulings not used:\n{lines.join("")}\n"
+}
+
+fn footnotes(evenings: [Evening], left_out: [Text], notes: [Note], not_used: [Unused]) -> Text {
   checked = "Checked {evenings.size.with_noun("evening")} against the old reader.\n"
-  also_rehearsed(left_out) + not_counted(evenings) + worth_checking(notes) + checked
+  also_rehearsed(left_out)
+    + not_counted(evenings)
+    + worth_checking(notes)
+    + rulings_not_used(not_used)
+    + checked
 }
 
 // `evenings` have all passed the check against the old reader, as the last line says.
@@ -155,16 +175,21 @@ pub fn concert_list(
   evenings: [Evening],
   pieces: [Piece],
   singers: [Singer],
-  rule: Rule,
+  terms: Terms,
   left_out: [Text],
   notes: [Note],
+  not_used: [Unused],
 ) -> Text {
-  // Each piece's list is there in turn, for these singers and this rule, with nothing between. The
-  // notes only follow them (rule 8).
-  spec lists = pieces.map(piece => piece_list(piece, singers, rule))
+  // Each piece's list is there in turn, for these singers and these terms, with nothing between.
+  // The notes only follow them (rule 8).
+  spec lists = pieces.map(piece => piece_list(piece, singers, terms))
   claim result
-    == introduction(rule) + "\n" + lists.join("\n") + "\n" + footnotes(evenings, left_out, notes)
+    == introduction(terms.usual)
+      + "\n"
+      + lists.join("\n")
+      + "\n"
+      + footnotes(evenings, left_out, notes, not_used)
 
-  body = pieces.map(piece => piece_list(piece, singers, rule)).join("\n")
-  "{introduction(rule)}\n{body}\n{footnotes(evenings, left_out, notes)}"
+  body = pieces.map(piece => piece_list(piece, singers, terms)).join("\n")
+  "{introduction(terms.usual)}\n{body}\n{footnotes(evenings, left_out, notes, not_used)}"
 }

@@ -1,0 +1,31 @@
+// The terms on which singers may sing: the options, and the rulings that apply.
+import unicode
+import ./eligibility { Piece, Rule, Standing }
+import ./roster { Singer, SingerId }
+import ./rulings { Ruling }
+
+// A piece is found by its title's key.
+pub type Terms { pub readonly usual: Rule, limits: Map<Text, Rule> = Map() }
+
+// None of the rulings is dated after the concert.
+pub fn Terms.new(usual: Rule, resolved: [Ruling<SingerId>]) -> Terms {
+  var terms = Terms { usual }
+  for ruling in resolved { terms.add(ruling) }
+  terms
+}
+
+fn Terms.add(edit self, ruling: Ruling<SingerId>) {
+  match ruling.decision {
+    :favour(_, _) => {}
+    :limits(title, rule) => @limits[unicode.name_key(title)] = rule
+  }
+}
+
+// Returns none unless a ruling has set limits for the piece.
+pub fn Terms.own_rule(self, piece: Piece) -> Rule? { @limits.get(unicode.name_key(piece.title)) }
+
+pub fn Terms.rule(self, piece: Piece) -> Rule { @own_rule(piece) else @usual }
+
+pub fn Terms.standing(self, piece: Piece, singer: Singer) -> Standing {
+  eligibility.standing(piece, singer, @rule(piece))
+}
