@@ -1,7 +1,9 @@
 // Who has rehearsed enough to sing each piece.
 import unicode
+import ./absences { Absence }
 import ./attendance { Tally }
 import ./history { Evening }
+import ./period { Period }
 import ./roster { Singer }
 
 pub type Minimum = Int where it >= 1, "has to be at least 1"
@@ -11,7 +13,12 @@ pub type Percent = Int where 0 <= it <= 100, "has to be from 0 to 100"
 pub data Rule { minimum: Minimum, percent: Percent }
 
 pub type Verdict = may_sing | too_few | share_too_low
-pub data Standing { singer: Singer, tally: Tally, verdict: Verdict }
+
+// What the director has granted one singer, as it bears on one piece.
+pub data Favours { excuses: List<Period> }
+
+// `tally` is by the marks alone, and `absences` says what the rulings make of its missed dates.
+pub data Standing { singer: Singer, tally: Tally, absences: List<Absence>, verdict: Verdict }
 
 // `evenings` are those on which the piece was rehearsed.
 pub data Piece { title: Text, evenings: List<Evening> }
@@ -31,11 +38,12 @@ pub proof fn attending_never_hurts(rule: Rule, worse: (Size, Size), better: (Siz
   }
 }
 
-pub fn standing(piece: Piece, singer: Singer, rule: Rule) -> Standing {
+pub fn standing(piece: Piece, singer: Singer, rule: Rule, favours: Favours) -> Standing {
   claim result.singer == singer and result.tally == attendance.tally(piece.evenings, singer.id)
   claim (result.verdict == :may_sing)
     == (result.tally.attended >= rule.minimum
-      and result.tally.attended * (100 - rule.percent) >= result.tally.missed.size * rule.percent)
+      and result.tally.attended * (100 - rule.percent)
+        >= absences.count(result.absences, :missed) * rule.percent)
 
   // Whatever the options, nobody sings a piece that they never rehearsed.
   claim if result.verdict == :may_sing {
@@ -43,7 +51,9 @@ pub fn standing(piece: Piece, singer: Singer, rule: Rule) -> Standing {
   }
 
   tally = attendance.tally(piece.evenings, singer.id)
-  Standing { singer, tally, verdict: rule.verdict(tally.attended, tally.missed.size) }
+  settled = absences.settle(tally.missed, favours.excuses)
+  verdict = rule.verdict(tally.attended, absences.count(settled, :missed))
+  Standing { singer, tally, absences: settled, verdict }
 }
 
 pub data NeverRehearsed { title: Text }

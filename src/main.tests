@@ -554,3 +554,58 @@ test "the title in a ruling that wasn't used is tidied and safe to show" {
   list = list_concert(autumn.utf8_lossy(), concert, "2026-09-07|limits|A\u{a0} b\u{1b}[2J|1|0")
   expect list.contains("\n  2026-09-07 (line 1): no rehearsal of A b\u{fffd}[2J\n\nChecked")
 }
+
+test "an excuse takes its days' absences out of the count, for every piece" with scenarios {
+  register_text = """
+    2026-09-01 | join | Ann | soprano
+    2026-09-01 | join | Bea | alto
+    2026-09-01 | join | Cy | tenor
+    2026-09-07 | rehearsal | all | Gloria; Kyrie | PPP
+    2026-09-14 | rehearsal | all | Gloria; Kyrie | AAA
+    2026-09-21 | rehearsal | all | Gloria | PPP
+    2026-09-28 | rehearsal | all | Gloria | APA
+    """
+  rulings_text = """
+    # Ann's operation, and Bea's flu
+    2026-09-10 | excuse | Ann | 2026-09-14 | 2026-09-28
+
+    2026-09-29 | excuse | Bea | 2026-09-14 | 2026-09-14
+    2026-09-29 | excuse | Bea | 2026-09-13 | 2026-09-15
+    2026-09-29 | excuse | Cy | 2026-09-15 | 2026-09-27
+    """
+  with_tool(() => {
+    expect list_with(register_text, rulings_text) == printed("""
+      To sing a piece: at least 2 rehearsals of it, and 75% of those called to.
+
+      Gloria: 2 of 3 may sing
+        yes  soprano  Ann  attended 2 of 2; excused 2026-09-14, 2026-09-28
+        yes  alto     Bea  attended 3 of 3; excused 2026-09-14
+        no   tenor    Cy   attended 2 of 4, below 75%; missed 2026-09-14, 2026-09-28
+
+      Kyrie: 0 of 3 may sing
+        no  soprano  Ann  attended 1 of 1, needs at least 2; excused 2026-09-14
+        no  alto     Bea  attended 1 of 1, needs at least 2; excused 2026-09-14
+        no  tenor    Cy   attended 1 of 2, needs at least 2; missed 2026-09-14
+
+      Rulings not used:
+        2026-09-29 (line 6): no absence to excuse
+
+      Checked 4 evenings against the old reader.
+      """)
+  })
+}
+
+// Returns the list, if the register's lines and the rulings are all on 2026-09-07.
+fn one_day_list(lines: [Str], decisions: [Str]) -> Text {
+  list_concert(
+    lines.map(line => "2026-09-07 | {line}\n").join(""),
+    Concert { date: none, since: none, pieces: [] },
+    decisions.map(line => "2026-09-07 | {line}\n").join(""),
+  )
+}
+
+test "an evening with no pieces has no absence to excuse" {
+  lines = ["join | Ann | alto", "rehearsal | all | Gloria | P", "rehearsal | all | | A"]
+  expect one_day_list(lines, ["excuse | Ann | 0000-01-01 | 9999-12-31"])
+    .contains("(line 1): no absence to excuse\n")
+}

@@ -3,6 +3,7 @@
 import printf
 import time { Date }
 import unicode
+import ./absences { Absence, Status }
 import ./doubts { Doubt, Note }
 import ./eligibility { Piece, Rule, Standing }
 import ./history { Evening }
@@ -49,19 +50,24 @@ pub fn positions(evening: Evening) -> Text {
   text + indented_table(rows, [:right])
 }
 
+// Returns a part of a reason, which is empty if no absence has this status.
+fn dates_part(label: Str, settled: [Absence], status: Status) -> Text {
+  dates = settled.filter(absence => absence.status == status).map(absence => "{absence.date}")
+  if dates.is_empty() { "" } else { "; {label} {dates.join(", ")}" }
+}
+
 fn reason(standing: Standing, rule: Rule) -> Text {
   tally = standing.tally
-  var text = "attended {tally.attended} of {tally.attended + tally.missed.size}"
+  missed = absences.count(standing.absences, :missed)
+  var text = "attended {tally.attended} of {tally.attended + missed}"
   match standing.verdict {
     :may_sing => {}
     :too_few => text.add(", needs at least {rule.minimum}")
     :share_too_low => text.add(", below {rule.percent}%")
   }
 
-  if not tally.missed.is_empty() {
-    text.add("; missed {tally.missed.map(date => "{date}").join(", ")}")
-  }
-
+  text.add(dates_part("missed", standing.absences, :missed))
+  text.add(dates_part("excused", standing.absences, :excused))
   if tally.not_member > 0 { text.add("; not in the choir for {tally.not_member}") }
   if tally.not_called > 0 { text.add("; not called to {tally.not_called}") }
   text
@@ -152,6 +158,7 @@ fn worth_checking(notes: [Note]) -> Text {
 fn lack_wording(lack: Lack) -> Text {
   match lack {
     :no_rehearsal(title) => "no rehearsal of {title}"
+    :nothing_to_excuse => "no absence to excuse"
   }
 }
 

@@ -1,11 +1,16 @@
 // The terms on which singers may sing: the options, and the rulings that apply.
 import unicode
-import ./eligibility { Piece, Rule, Standing }
+import ./eligibility { Favours, Piece, Rule, Standing }
+import ./period { Period }
 import ./roster { Singer, SingerId }
 import ./rulings { Ruling }
 
 // A piece is found by its title's key.
-pub type Terms { pub readonly usual: Rule, limits: Map<Text, Rule> = Map() }
+pub type Terms {
+  pub readonly usual: Rule,
+  limits: Map<Text, Rule> = Map(),
+  excuses: Map<SingerId, List<Period>> = Map(),
+}
 
 // None of the rulings is dated after the concert.
 pub fn Terms.new(usual: Rule, resolved: [Ruling<SingerId>]) -> Terms {
@@ -16,6 +21,7 @@ pub fn Terms.new(usual: Rule, resolved: [Ruling<SingerId>]) -> Terms {
 
 fn Terms.add(edit self, ruling: Ruling<SingerId>) {
   match ruling.decision {
+    :favour(id, :excuse(days)) => @excuses.get_or_insert(id, []).push(days)
     :favour(_, _) => {}
     :limits(title, rule) => @limits[unicode.name_key(title)] = rule
   }
@@ -26,6 +32,8 @@ pub fn Terms.own_rule(self, piece: Piece) -> Rule? { @limits.get(unicode.name_ke
 
 pub fn Terms.rule(self, piece: Piece) -> Rule { @own_rule(piece) else @usual }
 
+fn Terms.favours(self, id: SingerId) -> Favours { Favours { excuses: @excuses.get(id) else [] } }
+
 pub fn Terms.standing(self, piece: Piece, singer: Singer) -> Standing {
-  eligibility.standing(piece, singer, @rule(piece))
+  eligibility.standing(piece, singer, @rule(piece), @favours(singer.id))
 }

@@ -121,7 +121,9 @@ pub spec fn is_true_list(
   roster.are_members(singers, choir_above(entries, entries.size)) and every piece in pieces {
     every singer in singers {
       if unicode.name_key(piece.title) returns key
-          and eligibility.standing(piece, singer, rule) returns standing {
+          and eligibility.standing(piece, singer, rule, eligibility.Favours {
+            excuses: [],
+          }) returns standing {
         is_true_standing(entries, period, key, singer.name, rule, standing)
       }
     }
@@ -151,7 +153,9 @@ pub proof fn list_is_true(
   prove every piece in pieces {
     every singer in singers {
       if unicode.name_key(piece.title) returns key
-          and eligibility.standing(piece, singer, rule) returns standing {
+          and eligibility.standing(piece, singer, rule, eligibility.Favours {
+            excuses: [],
+          }) returns standing {
         is_true_standing(entries, period, key, singer.name, rule, standing)
       }
     }

@@ -138,7 +138,9 @@ proof fn standing_is_true(
   require replayed.is_replay_of(entries), replayed.roster.names.get(singer.id) == singer.name
   require piece.evenings == eligibility.evenings_of(evenings, key)
 
-  claim if eligibility.standing(piece, singer, rule) returns standing {
+  claim if eligibility.standing(piece, singer, rule, eligibility.Favours {
+    excuses: [],
+  }) returns standing {
     is_true_standing(entries, period, key, singer.name, rule, standing)
   }
 
