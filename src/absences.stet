@@ -2,17 +2,31 @@
 import time { Date }
 import ./period { Period }
 
-pub type Status = missed | excused
+pub type Status = missed | made_up | excused
 pub data Absence { date: Date, status: Status }
 
 pub fn count(absences: [Absence], status: Status) -> Size {
   absences.count(absence => absence.status == status)
 }
 
-// Returns an absence for each of the dates, in the same order.
-pub fn settle(dates: [Date], excuses: [Period]) -> List<Absence> {
-  dates.map(date => Absence {
+// Returns an absence for each of the dates, in the same order. `makeups` has the day of each one.
+pub fn settle(dates: [Date], excuses: [Period], makeups: [Date]) -> List<Absence> {
+  var absences = dates.map(date => Absence {
     date,
     status: if excuses.any(days => days.has(date)) { :excused } else { :missed },
   })
+
+  for day in makeups { _ = make_up(edit absences, day) }
+  absences
+}
+
+// Returns false if no absence on or before the day is left to make up.
+pub fn make_up(edit absences: List<Absence>, day: Date) -> Bool {
+  at = earliest(absences, :missed, day) else earliest(absences, :excused, day) else return false
+  absences[at].status = :made_up
+  true
+}
+
+fn earliest(absences: [Absence], status: Status, day: Date) -> Size? {
+  absences.find_where(absence => absence.status == status and absence.date <= day)
 }

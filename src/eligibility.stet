@@ -1,4 +1,5 @@
 // Who has rehearsed enough to sing each piece.
+import time { Date }
 import unicode
 import ./absences { Absence }
 import ./attendance { Tally }
@@ -15,10 +16,15 @@ pub data Rule { minimum: Minimum, percent: Percent }
 pub type Verdict = may_sing | too_few | share_too_low
 
 // What the director has granted one singer, as it bears on one piece.
-pub data Favours { excuses: List<Period> }
+pub data Favours { excuses: List<Period>, makeups: List<Date> }
 
 // `tally` is by the marks alone, and `absences` says what the rulings make of its missed dates.
 pub data Standing { singer: Singer, tally: Tally, absences: List<Absence>, verdict: Verdict }
+
+// A rehearsal that was made up counts as attended.
+pub fn Standing.attended(self) -> Size { @tally.attended + absences.count(@absences, :made_up) }
+
+pub fn Standing.missed(self) -> Size { absences.count(@absences, :missed) }
 
 // `evenings` are those on which the piece was rehearsed.
 pub data Piece { title: Text, evenings: List<Evening> }
@@ -41,9 +47,8 @@ pub proof fn attending_never_hurts(rule: Rule, worse: (Size, Size), better: (Siz
 pub fn standing(piece: Piece, singer: Singer, rule: Rule, favours: Favours) -> Standing {
   claim result.singer == singer and result.tally == attendance.tally(piece.evenings, singer.id)
   claim (result.verdict == :may_sing)
-    == (result.tally.attended >= rule.minimum
-      and result.tally.attended * (100 - rule.percent)
-        >= absences.count(result.absences, :missed) * rule.percent)
+    == (result.attended() >= rule.minimum
+      and result.attended() * (100 - rule.percent) >= result.missed() * rule.percent)
 
   // Whatever the options, nobody sings a piece that they never rehearsed.
   claim if result.verdict == :may_sing {
@@ -51,8 +56,10 @@ pub fn standing(piece: Piece, singer: Singer, rule: Rule, favours: Favours) -> S
   }
 
   tally = attendance.tally(piece.evenings, singer.id)
-  settled = absences.settle(tally.missed, favours.excuses)
-  verdict = rule.verdict(tally.attended, absences.count(settled, :missed))
+  makeups: [Date] = if tally.attended > 0 { favours.makeups } else { [] }
+  settled = absences.settle(tally.missed, favours.excuses, makeups)
+  attended = tally.attended + absences.count(settled, :made_up)
+  verdict = rule.verdict(attended, absences.count(settled, :missed))
   Standing { singer, tally, absences: settled, verdict }
 }
 

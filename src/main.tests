@@ -609,3 +609,45 @@ test "an evening with no pieces has no absence to excuse" {
   expect one_day_list(lines, ["excuse | Ann | 0000-01-01 | 9999-12-31"])
     .contains("(line 1): no absence to excuse\n")
 }
+
+test "a make-up turns one absence from its piece into an attendance" with scenarios {
+  register_text = """
+    2026-09-01 | join | Ann | soprano
+    2026-09-01 | join | Bea | alto
+    2026-09-01 | join | Cy | tenor
+    2026-09-07 | rehearsal | all | Gloria; Kyrie | AAP
+    2026-09-14 | rehearsal | all | Gloria; Kyrie | APP
+    2026-09-21 | rehearsal | all | Gloria; Kyrie | AAA
+    2026-09-28 | rehearsal | all | Gloria | PAP
+    """
+  rulings_text = """
+    2026-09-10 | makeup | Bea | Gloria
+    2026-09-20 | makeup | Bea | Gloria
+    2026-09-20 | makeup | Cy | Kyrie
+    2026-09-21 | makeup | Cy | gloria
+    2026-09-22 | makeup | Ann | Gloria
+    2026-09-30 | excuse | Ann | 2026-09-07 | 2026-09-07
+    2026-09-30 | excuse | Bea | 2026-09-01 | 2026-09-30
+    """
+  with_tool(() => {
+    expect list_with(register_text, rulings_text) == printed("""
+      To sing a piece: at least 2 rehearsals of it, and 75% of those called to.
+
+      Gloria: 2 of 3 may sing
+        no   soprano  Ann  attended 2 of 3, below 75%; missed 2026-09-21; made up 2026-09-14; excused 2026-09-07
+        yes  alto     Bea  attended 2 of 2; made up 2026-09-07; excused 2026-09-21, 2026-09-28
+        yes  tenor    Cy   attended 4 of 4; made up 2026-09-21
+
+      Kyrie: 0 of 3 may sing
+        no  soprano  Ann  attended 0 of 2, needs at least 2; missed 2026-09-14, 2026-09-21; excused 2026-09-07
+        no  alto     Bea  attended 1 of 1, needs at least 2; excused 2026-09-07, 2026-09-21
+        no  tenor    Cy   attended 2 of 3, below 75%; missed 2026-09-21
+
+      Rulings not used:
+        2026-09-20 (line 2): no absence to make up
+        2026-09-20 (line 3): no absence to make up
+
+      Checked 4 evenings against the old reader.
+      """)
+  })
+}

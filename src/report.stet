@@ -58,8 +58,7 @@ fn dates_part(label: Str, settled: [Absence], status: Status) -> Text {
 
 fn reason(standing: Standing, rule: Rule) -> Text {
   tally = standing.tally
-  missed = absences.count(standing.absences, :missed)
-  var text = "attended {tally.attended} of {tally.attended + missed}"
+  var text = "attended {standing.attended()} of {standing.attended() + standing.missed()}"
   match standing.verdict {
     :may_sing => {}
     :too_few => text.add(", needs at least {rule.minimum}")
@@ -67,6 +66,7 @@ fn reason(standing: Standing, rule: Rule) -> Text {
   }
 
   text.add(dates_part("missed", standing.absences, :missed))
+  text.add(dates_part("made up", standing.absences, :made_up))
   text.add(dates_part("excused", standing.absences, :excused))
   if tally.not_member > 0 { text.add("; not in the choir for {tally.not_member}") }
   if tally.not_called > 0 { text.add("; not called to {tally.not_called}") }
@@ -158,6 +158,8 @@ fn worth_checking(notes: [Note]) -> Text {
 fn lack_wording(lack: Lack) -> Text {
   match lack {
     :no_rehearsal(title) => "no rehearsal of {title}"
+    :no_mark => "no mark of present"
+    :nothing_to_make_up => "no absence to make up"
     :nothing_to_excuse => "no absence to excuse"
   }
 }

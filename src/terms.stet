@@ -1,4 +1,5 @@
 // The terms on which singers may sing: the options, and the rulings that apply.
+import time { Date }
 import unicode
 import ./eligibility { Favours, Piece, Rule, Standing }
 import ./period { Period }
@@ -10,18 +11,22 @@ pub type Terms {
   pub readonly usual: Rule,
   limits: Map<Text, Rule> = Map(),
   excuses: Map<SingerId, List<Period>> = Map(),
+  makeups: Map<(SingerId, Text), List<Date>> = Map(),
 }
 
-// None of the rulings is dated after the concert.
-pub fn Terms.new(usual: Rule, resolved: [Ruling<SingerId>]) -> Terms {
+// None of the rulings is dated after the period. Of those before it, only excuses and limits apply.
+pub fn Terms.new(usual: Rule, resolved: [Ruling<SingerId>], period: Period) -> Terms {
   var terms = Terms { usual }
-  for ruling in resolved { terms.add(ruling) }
+  for ruling in resolved { terms.add(ruling, period) }
   terms
 }
 
-fn Terms.add(edit self, ruling: Ruling<SingerId>) {
+fn Terms.add(edit self, ruling: Ruling<SingerId>, period: Period) {
   match ruling.decision {
     :favour(id, :excuse(days)) => @excuses.get_or_insert(id, []).push(days)
+    :favour(id, :makeup(title)) => if period.has(ruling.date) {
+      @makeups.get_or_insert((id, unicode.name_key(title)), []).push(ruling.date)
+    }
     :favour(_, _) => {}
     :limits(title, rule) => @limits[unicode.name_key(title)] = rule
   }
@@ -32,8 +37,15 @@ pub fn Terms.own_rule(self, piece: Piece) -> Rule? { @limits.get(unicode.name_ke
 
 pub fn Terms.rule(self, piece: Piece) -> Rule { @own_rule(piece) else @usual }
 
-fn Terms.favours(self, id: SingerId) -> Favours { Favours { excuses: @excuses.get(id) else [] } }
+fn Terms.favours(self, id: SingerId, key: Text) -> Favours {
+  Favours { excuses: @excuses.get(id) else [], makeups: @makeups.get((id, key)) else [] }
+}
 
 pub fn Terms.standing(self, piece: Piece, singer: Singer) -> Standing {
-  eligibility.standing(piece, singer, @rule(piece), @favours(singer.id))
+  eligibility.standing(
+    piece,
+    singer,
+    @rule(piece),
+    @favours(singer.id, unicode.name_key(piece.title)),
+  )
 }

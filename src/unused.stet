@@ -1,6 +1,7 @@
 // Finds the rulings that had nothing to apply to, which may be slips. They're only pointed out.
 import time { Date }
 import unicode
+import ./absences { Absence }
 import ./attendance
 import ./eligibility { Piece }
 import ./history { Evening }
@@ -8,15 +9,20 @@ import ./period { Period }
 import ./roster { SingerId }
 import ./rulings { Decision, Ruling }
 
-pub type Lack = no_rehearsal(title: Text) | nothing_to_excuse
+pub type Lack = no_rehearsal(title: Text) | no_mark | nothing_to_make_up | nothing_to_excuse
 pub data Unused { line: Int, date: Date, lack: Lack }
 
+// One singer's marks for one piece, after the make-ups so far. Excuses are left out, since they
+// change which absence a make-up takes, but not whether it finds one.
+type Record { has_mark: Bool, absences: List<Absence> }
+
 // What the evenings in the dates have for rulings to apply to. `missed` has the dates of a singer's
-// absences from any piece, and is filled in when a ruling names them.
+// absences from any piece. It and `records` have only what a ruling has asked about (rule 10).
 type Search {
   pieces: Map<Text, Piece>,
   with_pieces: List<Evening>,
   missed: Map<SingerId, List<Date>> = Map(),
+  records: Map<(SingerId, Text), Record> = Map(),
 }
 
 // Covers the rulings that are dated in the period, in order. `evenings` are those in the period.
@@ -42,6 +48,7 @@ pub fn find(resolved: [Ruling<SingerId>], period: Period, evenings: [Evening]) -
 fn Search.lack(edit self, ruling: Ruling<SingerId>) -> Lack? {
   match ruling.decision {
     :favour(id, :excuse(days)) => @excuse_lack(id, days)
+    :favour(id, :makeup(title)) => @makeup_lack(id, title, ruling.date)
     :favour(_, _) => none
     :limits(title, _) => if @pieces.has(unicode.name_key(title)) {
       none
@@ -54,4 +61,17 @@ fn Search.lack(edit self, ruling: Ruling<SingerId>) -> Lack? {
 fn Search.excuse_lack(edit self, id: SingerId, days: Period) -> Lack? {
   dates = @missed.get_or_insert_by(id, () => attendance.tally(@with_pieces, id).missed)
   if dates.any(date => days.has(date)) { none } else { :nothing_to_excuse }
+}
+
+fn Search.makeup_lack(edit self, id: SingerId, title: Text, day: Date) -> Lack? {
+  key = unicode.name_key(title)
+  piece = @pieces.get(key) else return :no_rehearsal(title)
+  edit record = @records.get_or_insert_by((id, key), () => Record.new(piece, id))
+  if not record.has_mark { return :no_mark }
+  if absences.make_up(edit record.absences, day) { none } else { :nothing_to_make_up }
+}
+
+fn Record.new(piece: Piece, id: SingerId) -> Record {
+  tally = attendance.tally(piece.evenings, id)
+  Record { has_mark: tally.attended > 0, absences: absences.settle(tally.missed, [], []) }
 }

@@ -123,6 +123,7 @@ pub spec fn is_true_list(
       if unicode.name_key(piece.title) returns key
           and eligibility.standing(piece, singer, rule, eligibility.Favours {
             excuses: [],
+            makeups: [],
           }) returns standing {
         is_true_standing(entries, period, key, singer.name, rule, standing)
       }
@@ -155,6 +156,7 @@ pub proof fn list_is_true(
       if unicode.name_key(piece.title) returns key
           and eligibility.standing(piece, singer, rule, eligibility.Favours {
             excuses: [],
+            makeups: [],
           }) returns standing {
         is_true_standing(entries, period, key, singer.name, rule, standing)
       }

@@ -140,6 +140,7 @@ proof fn standing_is_true(
 
   claim if eligibility.standing(piece, singer, rule, eligibility.Favours {
     excuses: [],
+    makeups: [],
   }) returns standing {
     is_true_standing(entries, period, key, singer.name, rule, standing)
   }
