@@ -13,13 +13,20 @@ pub type Percent = Int where 0 <= it <= 100, "has to be from 0 to 100"
 // A singer needs `minimum` rehearsals of a piece, and `percent` of those that they were called to.
 pub data Rule { minimum: Minimum, percent: Percent }
 
-pub type Verdict = may_sing | too_few | share_too_low
+// Whether a singer has rehearsed enough. One who hasn't may still be allowed to sing.
+pub type Verdict = enough | too_few | share_too_low
 
 // What the director has granted one singer, as it bears on one piece.
-pub data Favours { excuses: List<Period>, makeups: List<Date> }
+pub data Favours { excuses: List<Period>, makeups: List<Date>, is_allowed: Bool }
 
 // `tally` is by the marks alone, and `absences` says what the rulings make of its missed dates.
-pub data Standing { singer: Singer, tally: Tally, absences: List<Absence>, verdict: Verdict }
+pub data Standing {
+  singer: Singer,
+  tally: Tally,
+  absences: List<Absence>,
+  verdict: Verdict,
+  may_sing: Bool,
+}
 
 // A rehearsal that was made up counts as attended.
 pub fn Standing.attended(self) -> Size { @tally.attended + absences.count(@absences, :made_up) }
@@ -32,35 +39,38 @@ pub data Piece { title: Text, evenings: List<Evening> }
 fn Rule.verdict(self, attended: Size, missed: Size) -> Verdict {
   if attended < @minimum { return :too_few }
   if attended * 100 < @percent * (attended + missed) { return :share_too_low }
-  :may_sing
+  :enough
 }
 
 // Coming to one more rehearsal, or missing one fewer, never costs a singer their place.
 pub proof fn attending_never_hurts(rule: Rule, worse: (Size, Size), better: (Size, Size)) {
   require better.0 >= worse.0, better.1 <= worse.1
 
-  claim if rule.verdict(worse.0, worse.1) == :may_sing {
-    rule.verdict(better.0, better.1) == :may_sing
-  }
+  claim if rule.verdict(worse.0, worse.1) == :enough { rule.verdict(better.0, better.1) == :enough }
 }
 
 pub fn standing(piece: Piece, singer: Singer, rule: Rule, favours: Favours) -> Standing {
   claim result.singer == singer and result.tally == attendance.tally(piece.evenings, singer.id)
-  claim (result.verdict == :may_sing)
+  claim (result.verdict == :enough)
     == (result.attended() >= rule.minimum
       and result.attended() * (100 - rule.percent) >= result.missed() * rule.percent)
 
-  // Whatever the options, nobody sings a piece that they never rehearsed.
-  claim if result.verdict == :may_sing {
+  claim result.may_sing
+    == (result.verdict == :enough or (favours.is_allowed and result.tally.attended > 0))
+
+  // Whatever the options and the rulings, nobody sings a piece that they never rehearsed.
+  claim if result.may_sing {
     any evening in piece.evenings { attendance.is_marked(evening, singer.id, :present) }
   }
 
   tally = attendance.tally(piece.evenings, singer.id)
-  makeups: [Date] = if tally.attended > 0 { favours.makeups } else { [] }
+  has_mark = tally.attended > 0
+  makeups: [Date] = if has_mark { favours.makeups } else { [] }
   settled = absences.settle(tally.missed, favours.excuses, makeups)
   attended = tally.attended + absences.count(settled, :made_up)
   verdict = rule.verdict(attended, absences.count(settled, :missed))
-  Standing { singer, tally, absences: settled, verdict }
+  may_sing = verdict == :enough or (favours.is_allowed and has_mark)
+  Standing { singer, tally, absences: settled, verdict, may_sing }
 }
 
 pub data NeverRehearsed { title: Text }

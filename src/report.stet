@@ -60,11 +60,12 @@ fn reason(standing: Standing, rule: Rule) -> Text {
   tally = standing.tally
   var text = "attended {standing.attended()} of {standing.attended() + standing.missed()}"
   match standing.verdict {
-    :may_sing => {}
+    :enough => {}
     :too_few => text.add(", needs at least {rule.minimum}")
     :share_too_low => text.add(", below {rule.percent}%")
   }
 
+  if standing.may_sing and standing.verdict != :enough { text.add(", but allowed") }
   text.add(dates_part("missed", standing.absences, :missed))
   text.add(dates_part("made up", standing.absences, :made_up))
   text.add(dates_part("excused", standing.absences, :excused))
@@ -79,7 +80,7 @@ fn answer_rows(piece: Piece, singers: [Singer], terms: Terms) -> List<List<Text>
   claim every at, singer in singers {
     standing = terms.standing(piece, singer)
     result[at] is [answer, section, name, why]
-      and answer == (if standing.verdict == :may_sing { "yes" } else { "no" })
+      and answer == (if standing.may_sing { "yes" } else { "no" })
       and section == singer.section.name
       and name == singer.name
       and why == reason(standing, terms.rule(piece))
@@ -89,7 +90,7 @@ fn answer_rows(piece: Piece, singers: [Singer], terms: Terms) -> List<List<Text>
   for singer in singers {
     standing = terms.standing(piece, singer)
     rows.push([
-      if standing.verdict == :may_sing { "yes" } else { "no" },
+      if standing.may_sing { "yes" } else { "no" },
       singer.section.name,
       singer.name,
       reason(standing, terms.rule(piece)),
@@ -107,7 +108,7 @@ fn piece_heading(title: Str, eligible: Size, singers: Size, own_rule: Rule?) -> 
 
 fn piece_list(piece: Piece, singers: [Singer], terms: Terms) -> Text {
   // The heading counts those who may sing, and the table below it is made from `answer_rows`.
-  spec may_sing = singers.count(singer => terms.standing(piece, singer).verdict == :may_sing)
+  spec may_sing = singers.count(singer => terms.standing(piece, singer).may_sing)
   claim result
     == piece_heading(piece.title, may_sing, singers.size, terms.own_rule(piece))
       + indented_table(answer_rows(piece, singers, terms), [])

@@ -12,6 +12,7 @@ pub type Terms {
   limits: Map<Text, Rule> = Map(),
   excuses: Map<SingerId, List<Period>> = Map(),
   makeups: Map<(SingerId, Text), List<Date>> = Map(),
+  allowed: Set<(SingerId, Text)> = Set(),
 }
 
 // None of the rulings is dated after the period. Of those before it, only excuses and limits apply.
@@ -27,7 +28,9 @@ fn Terms.add(edit self, ruling: Ruling<SingerId>, period: Period) {
     :favour(id, :makeup(title)) => if period.has(ruling.date) {
       @makeups.get_or_insert((id, unicode.name_key(title)), []).push(ruling.date)
     }
-    :favour(_, _) => {}
+    :favour(id, :allow(title)) => if period.has(ruling.date) {
+      _ = @allowed.add((id, unicode.name_key(title)))
+    }
     :limits(title, rule) => @limits[unicode.name_key(title)] = rule
   }
 }
@@ -38,7 +41,11 @@ pub fn Terms.own_rule(self, piece: Piece) -> Rule? { @limits.get(unicode.name_ke
 pub fn Terms.rule(self, piece: Piece) -> Rule { @own_rule(piece) else @usual }
 
 fn Terms.favours(self, id: SingerId, key: Text) -> Favours {
-  Favours { excuses: @excuses.get(id) else [], makeups: @makeups.get((id, key)) else [] }
+  Favours {
+    excuses: @excuses.get(id) else [],
+    makeups: @makeups.get((id, key)) else [],
+    is_allowed: @allowed.has((id, key)),
+  }
 }
 
 pub fn Terms.standing(self, piece: Piece, singer: Singer) -> Standing {

@@ -48,8 +48,8 @@ pub fn find(resolved: [Ruling<SingerId>], period: Period, evenings: [Evening]) -
 fn Search.lack(edit self, ruling: Ruling<SingerId>) -> Lack? {
   match ruling.decision {
     :favour(id, :excuse(days)) => @excuse_lack(id, days)
-    :favour(id, :makeup(title)) => @makeup_lack(id, title, ruling.date)
-    :favour(_, _) => none
+    :favour(id, :makeup(title)) => @piece_lack(id, title, makeup_day: ruling.date)
+    :favour(id, :allow(title)) => @piece_lack(id, title, makeup_day: none)
     :limits(title, _) => if @pieces.has(unicode.name_key(title)) {
       none
     } else {
@@ -63,11 +63,13 @@ fn Search.excuse_lack(edit self, id: SingerId, days: Period) -> Lack? {
   if dates.any(date => days.has(date)) { none } else { :nothing_to_excuse }
 }
 
-fn Search.makeup_lack(edit self, id: SingerId, title: Text, day: Date) -> Lack? {
+// A make-up needs all that an allowance does, and an absence too.
+fn Search.piece_lack(edit self, id: SingerId, title: Text, makeup_day: Date?) -> Lack? {
   key = unicode.name_key(title)
   piece = @pieces.get(key) else return :no_rehearsal(title)
   edit record = @records.get_or_insert_by((id, key), () => Record.new(piece, id))
   if not record.has_mark { return :no_mark }
+  day = try makeup_day
   if absences.make_up(edit record.absences, day) { none } else { :nothing_to_make_up }
 }
 

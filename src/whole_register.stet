@@ -106,7 +106,7 @@ pub spec fn is_true_standing(
   is_enough = attended >= rule.minimum and 100 * attended >= rule.percent * (attended + missed.size)
   standing.tally.attended == attended
     and standing.tally.missed == missed
-    and (standing.verdict == :may_sing) == is_enough
+    and standing.may_sing == is_enough
 }
 
 // The singers are the roster at the end of the entries, and each has a true standing for each
@@ -124,6 +124,7 @@ pub spec fn is_true_list(
           and eligibility.standing(piece, singer, rule, eligibility.Favours {
             excuses: [],
             makeups: [],
+            is_allowed: false,
           }) returns standing {
         is_true_standing(entries, period, key, singer.name, rule, standing)
       }
@@ -157,6 +158,7 @@ pub proof fn list_is_true(
           and eligibility.standing(piece, singer, rule, eligibility.Favours {
             excuses: [],
             makeups: [],
+            is_allowed: false,
           }) returns standing {
         is_true_standing(entries, period, key, singer.name, rule, standing)
       }

@@ -141,6 +141,7 @@ proof fn standing_is_true(
   claim if eligibility.standing(piece, singer, rule, eligibility.Favours {
     excuses: [],
     makeups: [],
+    is_allowed: false,
   }) returns standing {
     is_true_standing(entries, period, key, singer.name, rule, standing)
   }
