@@ -11,6 +11,7 @@ import subprocess
 import sys
 import unicodedata
 from collections import Counter, defaultdict, namedtuple
+from concurrent.futures import ThreadPoolExecutor
 from fractions import Fraction
 from pathlib import Path
 
@@ -28,7 +29,10 @@ INVISIBLE = "\xad\u061c\u200b\u200e\u200f\u202a\u202b\u202c\u202d\u202e\u2060\u2
 Evening = namedtuple("Evening", "date line called titles miscount shown")
 
 # The options of `list`. A date may be None, and `titles` empty.
-Request = namedtuple("Request", "since concert titles minimum percent")
+Request = namedtuple("Request", "since concert titles minimum percent has_rulings")
+
+# `person` is None for limits, and `title` for an excuse. `pair` is the two days or the two limits.
+Ruling = namedtuple("Ruling", "line date kind person title pair")
 
 
 class Person:
@@ -36,6 +40,35 @@ class Person:
         self.name, self.section, self.arrival = name, None, None  # A former singer has no section.
         self.names, self.left_at = [], None  # Each name that they've had, and the line where they last left.
         self.record = defaultdict(list)  # For each piece, a (date, what happened) for each evening.
+        self.rulings = []  # Those about this person, whatever they were called at the time.
+
+
+class Director:
+    def __init__(self, rng, pieces):
+        self.rng, self.pieces = rng, pieces
+        self.lines, self.rulings = [], []
+
+    def end_day(self, date, members):
+        rng = self.rng
+        for kind in rng.choices(["excuse", "makeup", "allow", "limits"], [6, 9, 2, 1], k=rng.choice([0, 0, 1, 3])):
+            if members or kind == "limits":
+                self.rule(date, kind, None if kind == "limits" else rng.choice(members))
+
+    def rule(self, date, kind, person):
+        rng, title, pair = self.rng, None, ()
+        if kind == "excuse":
+            first = date + datetime.timedelta(rng.randint(-20, 10))
+            pair = first, first + datetime.timedelta(rng.choice([0, 1, 5, 20]))
+        else:
+            title = respell(rng, rng.choice(self.pieces * 3 + ["Never sung"]))
+        if kind == "limits":
+            pair = rng.randint(1, 4), rng.choice([0, 50, 67, 100])
+        typed = [retype(rng, text) for text in [person and person.name, title] if text]
+        self.lines += rng.choice([[], [], ["\n"], ["# Why\r\n"]])
+        self.lines.append(" | ".join(map(str, [date, kind, *typed, *pair])) + "\n")
+        self.rulings.append(Ruling(len(self.lines), date, kind, person, title, pair))
+        if person:
+            person.rulings.append(self.rulings[-1])
 
 
 class Choir:
@@ -44,6 +77,7 @@ class Choir:
         self.date = datetime.date(1990, 1, 1)
         self.lines, self.people, self.evenings = [], [], []
         self.join_notes = []  # A (line, date, text) for each join that's worth checking.
+        self.director = Director(random.Random(str(rng.getstate())), pieces)
 
     def members(self):
         members = [person for person in self.people if person.section]
@@ -118,28 +152,36 @@ class Choir:
                 person.record[piece].append((self.date, what))
         self.evenings.append(Evening(self.date, len(self.lines), called, titles, miscount, shown))
 
+    def pass_days(self, count):
+        for _ in range(count):
+            self.director.end_day(self.date, self.members())
+            self.date += datetime.timedelta(days=1)
+
     def live(self, steps):
         for _ in range(steps):
-            self.date += datetime.timedelta(days=self.rng.choice([0, 1, 4]))
+            self.pass_days(self.rng.choice([0, 1, 4]))
             self.rng.choice([self.change, self.rehearse])()
         self.rehearse()
 
     def row(self, person, piece, evening_count, request):
         minimum, percent = request.minimum, request.percent
         record = [(date, what) for date, what in person.record[piece] if is_since(date, request)]
-        came, missed, not_called = (
-            [str(date) for date, what in record if what == kind]
-            for kind in ["present", "absent", "not called"]
-        )
+        present, not_called = (dates_of(person, piece, what, request) for what in ["present", "not called"])
+        missed, made_up, excused, _ = settle(person, piece, request)
+        came = present + made_up
         objection = ""
         if len(came) < minimum:
             objection = f", needs at least {minimum}"
         elif Fraction(len(came), len(came + missed)) < Fraction(percent, 100):
             objection = f", below {percent}%"
-        row = f"{'no' if objection else 'yes'} {person.section} {person.name}"
+        is_allowed = objection and present and grants(person, "allow", piece, request)
+        row = f"{'no' if objection and not is_allowed else 'yes'} {person.section} {person.name}"
         row += f" attended {len(came)} of {len(came + missed)}{objection}"
-        if missed:
-            row += f"; missed {', '.join(missed)}"
+        if is_allowed:
+            row += ", but allowed"
+        for label, dates in [("missed", missed), ("made up", made_up), ("excused", excused)]:
+            if dates:
+                row += f"; {label} {', '.join(map(str, dates))}"
         if away := evening_count - len(record):
             row += f"; not in the choir for {away}"
         return row + (f"; not called to {len(not_called)}" if not_called else "")
@@ -161,10 +203,15 @@ class Choir:
 
         needed = plural(request.minimum, "rehearsal")
         lines = [f"To sing a piece: at least {needed} of it, and {request.percent}% of those called to."]
+        rulings = self.director.rulings if request.has_rulings else []
+        limits = {ruling.title.lower(): ruling.pair for ruling in rulings if ruling.kind == "limits"}
         for piece in [title.lower() for title in request.titles] or spelling:
-            rows = [self.row(person, piece, counted[piece], request) for person in self.members()]
+            minimum, percent = limits.get(piece, (request.minimum, request.percent))
+            own = request._replace(minimum=minimum, percent=percent)
+            rows = [self.row(person, piece, counted[piece], own) for person in self.members()]
             eligible = sum(row.startswith("yes") for row in rows)
-            lines += ["", f"{spelling[piece]}: {eligible} of {len(rows)} may sing", *rows]
+            shown = f" (at least {plural(minimum, 'rehearsal')}, and {percent}%)" if piece in limits else ""
+            lines += ["", f"{spelling[piece]}: {eligible} of {len(rows)} may sing{shown}", *rows]
         asked = {title.lower() for title in request.titles}
         if asked and (others := [title for piece, title in spelling.items() if piece not in asked]):
             lines += ["", f"Also rehearsed: {'; '.join(others)}"]
@@ -173,6 +220,9 @@ class Choir:
         joins = [(line, date, text) for line, date, text in self.join_notes if is_since(date, request)]
         if notes := sorted([*repeats(evenings), *joins]):
             lines += ["", "Worth checking:", *[f"{date} (line {line}): {text}" for line, date, text in notes]]
+        lacks = [(r, lack(r, spelling, request)) for r in rulings if is_since(r.date, request)]
+        if not_used := [f"{r.date} (line {r.line}): {text}" for r, text in lacks if text]:
+            lines += ["", "Rulings not used:", *not_used]
         return 0, lines + ["", f"Checked {plural(len(evenings), 'evening')} against the old reader."]
 
     def expected_evening(self, date):
@@ -181,6 +231,44 @@ class Choir:
 
     def date_near_an_evening(self):
         return self.rng.choice(self.evenings).date + datetime.timedelta(self.rng.choice([-1, 0, 0, 1]))
+
+
+def dates_of(person, piece, mark, request):
+    return [date for date, what in person.record[piece] if what == mark and is_since(date, request)]
+
+
+def grants(person, kind, piece, request):
+    own = [r for r in person.rulings if r.kind == kind and request.has_rulings]
+    return [r for r in own if kind == "excuse" or (r.title.lower() == piece and is_since(r.date, request))]
+
+
+def settle(person, piece, request):
+    """Returns the dates that stay missed, are made up and are excused, and the make-ups left over."""
+    missed, made_up, excused, left_over = [], [], [], []
+    for date in dates_of(person, piece, "absent", request):
+        is_excused = any(r.pair[0] <= date <= r.pair[1] for r in grants(person, "excuse", piece, request))
+        (excused if is_excused else missed).append(date)
+    for makeup in grants(person, "makeup", piece, request) if dates_of(person, piece, "present", request) else []:
+        if source := next((dates for dates in [missed, excused] if dates and min(dates) <= makeup.date), None):
+            made_up.append(source.pop(source.index(min(source))))
+        else:
+            left_over.append(makeup)
+    return sorted(missed), sorted(made_up), sorted(excused), left_over
+
+
+def lack(ruling, rehearsed, request):
+    person, piece = ruling.person, ruling.title and ruling.title.lower()
+    if ruling.kind == "excuse":
+        first, last = ruling.pair
+        absences = (date for any_piece in rehearsed for date in dates_of(person, any_piece, "absent", request))
+        return None if any(first <= date <= last for date in absences) else "no absence to excuse"
+    if piece not in rehearsed:
+        return f"no rehearsal of {ruling.title}"
+    if person and not dates_of(person, piece, "present", request):
+        return "no mark of present"
+    if ruling.kind == "makeup" and ruling in settle(person, piece, request)[3]:
+        return "no absence to make up"
+    return None
 
 
 def repeats(evenings):
@@ -223,6 +311,7 @@ def plural(count, noun):
 
 def list_arguments(rng, request):
     arguments = ["list", "register", "--minimum", request.minimum, "--percent", request.percent]
+    arguments += ["--rulings", "rulings"] if request.has_rulings else []
     for option, date in [("--since", request.since), ("--concert", request.concert)]:
         arguments += [option, date] if date else []
     return arguments + [word for title in request.titles for word in ["--piece", retype(rng, title)]]
@@ -245,21 +334,24 @@ def compare(seed, steps, names, pieces, uses_writer):
     choir = Choir(rng, names, pieces, uses_writer)
     choir.live(steps)
     concert = choir.date if seed % 4 != 3 else None
-    whole = Request(None, concert, [], rng.randint(1, 3), rng.choice([0, 50, 75, 100]))
+    whole = Request(None, concert, [], rng.randint(1, 3), rng.choice([0, 50, 75, 100]), False)
     titles = [respell(rng, piece) for piece in rng.choices(pieces, k=rng.randint(1, 3))]
     since = choir.date_near_an_evening()
     part = rng.choice([{"since": since}, {"titles": titles}, {"since": since, "titles": titles}])
-    cases = [(list_arguments(rng, r), choir.expected_list(r)) for r in [whole, whole._replace(**part)]]
+    choir.pass_days(1 if concert else 3)  # With no concert, rulings may be later than the register.
+    requests = [whole, whole._replace(**part)]
+    requests += [request._replace(has_rulings=True) for request in requests]
+    cases = [(list_arguments(rng, request), choir.expected_list(request)) for request in requests]
 
     if concert:
-        choir.date += datetime.timedelta(days=1)
         choir.live(5)  # Nothing after the concert may show in its list.
     date = choir.date_near_an_evening()
     cases.append((["evening", "register", date], choir.expected_evening(date)))
 
     Path("register").write_bytes("".join(choir.lines).encode())
-    for arguments, expected in cases:
-        check(seed, arguments, expected)
+    Path("rulings").write_bytes("".join(choir.director.lines).encode())
+    with ThreadPoolExecutor() as pool:
+        list(pool.map(lambda case: check(seed, *case), cases))
 
 
 # With few names, singers often come back, and take names that others gave up.
@@ -270,5 +362,5 @@ for seed in range(80):
 for seed in range(80, 100):
     compare(seed, seed - 50, ["Bo Li", "bo li", "BO LI", "Zoë", "ZOË"], ["Kyrie", "Été"], True)
 
-# Decades of a large choir: about 3,000 evenings, 200 singers and 300 pieces.
+# Decades of a large choir: about 3,000 evenings, 200 singers, 300 pieces and 10,000 rulings.
 compare(0, 6000, [f"Singer {n}" for n in range(280)], [f"Piece {n}" for n in range(300)], False)
