@@ -6,6 +6,7 @@ import ./attendance { Tally }
 import ./history { Evening }
 import ./period { Period }
 import ./roster { Singer }
+import ./ruling_book
 
 pub type Minimum = Int where it >= 1, "has to be at least 1"
 pub type Percent = Int where 0 <= it <= 100, "has to be from 0 to 100"
@@ -51,6 +52,11 @@ pub proof fn attending_never_hurts(rule: Rule, worse: (Size, Size), better: (Siz
 
 pub fn standing(piece: Piece, singer: Singer, rule: Rule, favours: Favours) -> Standing {
   claim result.singer == singer and result.tally == attendance.tally(piece.evenings, singer.id)
+  claim result.absences == ruling_book.settled(
+    result.tally.missed,
+    favours.excuses,
+    if result.tally.attended > 0 { favours.makeups } else { [] },
+  )
   claim (result.verdict == :enough)
     == (result.attended() >= rule.minimum
       and result.attended() * (100 - rule.percent) >= result.missed() * rule.percent)

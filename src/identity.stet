@@ -2,13 +2,64 @@
 // them as their marks do.
 import ./register { Entry }
 import ./roster { Misfit, Roster, SingerId }
+import ./rulebook { choir_above }
+import ./ruling_book
 import ./rulings { BadRuling, Decision, Ruling }
+
+// `resolved` is the same ruling, with the number of whoever has its name at the end of its day.
+pub spec fn is_resolved(
+  entries: [Entry],
+  written: Ruling<Text>,
+  resolved: Ruling<SingerId>,
+) -> Bool {
+  known = choir_above(entries, ruling_book.count_through(entries, written.date)).known
+  resolved.line == written.line and resolved.date == written.date and match written.decision {
+    :favour(name, favour) =>
+      resolved.decision is :favour(id, same) and same == favour and known.get(id) == name
+    :limits(title, rule) => resolved.decision == :limits(title, rule)
+  }
+}
+
+pub spec fn are_resolved(
+  entries: [Entry],
+  written: [Ruling<Text>],
+  resolved: [Ruling<SingerId>],
+) -> Bool {
+  resolved.size == written.size
+    and every at, ruling in written { is_resolved(entries, ruling, resolved[at]) }
+}
 
 // A name means whoever has it on the roster at the end of the ruling's date.
 pub fn resolve(written: [Ruling<Text>], entries: [Entry]) -> List<Ruling<SingerId>> {
+  proved require ruling_book.in_date_order(written)
+  claim succeeds == every ruling in written { ruling_book.fits(entries, ruling) }
+  claim if succeeds { are_resolved(entries, written, result) }
+
+  // A refusal names the first ruling that doesn't fit.
+  claim if fails BadRuling(bad) {
+    any at, ruling in written {
+      ruling.line == bad.line
+        and not ruling_book.fits(entries, ruling)
+        and every above in written[..at] { ruling_book.fits(entries, above) }
+    }
+  }
+
   var resolved = List<Ruling<SingerId>>(), current = Roster.new(), done = 0
-  for ruling in written {
+  for at, ruling in written {
+    invariant 0 <= done <= entries.size and current.choir() == choir_above(entries, done)
+    invariant if at == 0 {
+      done == 0
+    } else {
+      every entry in entries[..done] { entry.date <= written[at - 1].date }
+    }
+
+    invariant every above in written[..at] { ruling_book.fits(entries, above) }
+    invariant are_resolved(entries, written[..at], resolved)
+
     while entries.get(done) is some(entry) and entry.date <= ruling.date {
+      invariant 0 <= done <= entries.size and current.choir() == choir_above(entries, done)
+      invariant every above in entries[..done] { above.date <= ruling.date }
+
       if entry.event is :change(change) {
         current.apply(change) catch _ {
           panic("the register has been replayed, so each change fits")
@@ -18,6 +69,7 @@ pub fn resolve(written: [Ruling<Text>], entries: [Entry]) -> List<Ruling<SingerI
       done += 1
     }
 
+    prove done == ruling_book.count_through(entries, ruling.date)
     resolved.push(by_number(ruling, current))
   }
 

@@ -71,7 +71,12 @@ pub fn Roster.singers(self) -> List<Singer> {
 }
 
 // Returns none for a former singer too.
-pub fn Roster.id_of(self, name: Str) -> SingerId? { @seats[try @position_of(name)].id }
+pub fn Roster.id_of(self, name: Str) -> SingerId? {
+  claim (result is none) == (rulebook.position(@choir().members, name) is none)
+  claim if result is some(id) { @names.get(id) == name }
+
+  @seats[try @position_of(name)].id
+}
 
 pub fn Roster.apply(edit self, change: Change) {
   claim succeeds == rulebook.fits((old self).choir(), change)

@@ -3,6 +3,7 @@ import time { Date }
 import ./eligibility { Minimum, Percent, Rule }
 import ./period { Period }
 import ./register
+import ./ruling_book
 import ./spelling
 
 // What the director can do for one singer.
@@ -25,6 +26,15 @@ table Problem    | message: Str {
 pub data BadRuling { line: Int, message: Text }
 
 pub fn parse(text: Str) -> List<Ruling<Text>> {
+  claim if succeeds { ruling_book.in_date_order(result) }
+
+  // Each line that says something gives one ruling, in order. None is skipped or read twice.
+  spec lines = register.lines_of(text)
+  claim if succeeds {
+    result.map(ruling => ruling.line - 1)
+      == range_list(0, lines.size).filter(index => register.is_written(lines[index]))
+  }
+
   var rulings = List<Ruling<Text>>()
   for index, written in register.lines_of(text) {
     line = index + 1
