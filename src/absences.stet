@@ -7,6 +7,8 @@ pub type Status = missed | made_up | excused
 pub data Absence { date: Date, status: Status }
 
 pub fn count(absences: [Absence], status: Status) -> Size {
+  claim result == ruling_book.count(absences, status)
+
   absences.count(absence => absence.status == status)
 }
 

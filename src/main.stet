@@ -12,7 +12,7 @@ import ./identity
 import ./period { Period }
 import ./register { BadLine, Entry }
 import ./report
-import ./rulings { BadRuling }
+import ./rulings { BadRuling, Ruling }
 import ./spelling
 import ./terms { Terms }
 import ./unused
@@ -61,6 +61,10 @@ spec fn up_to(entries: [Entry], last: Date?) -> [Entry] {
   entries.filter(entry => last is not some(date) or entry.date <= date)
 }
 
+spec fn rulings_up_to(written: [Ruling<Text>], last: Date?) -> [Ruling<Text>] {
+  written.filter(ruling => last is not some(date) or ruling.date <= date)
+}
+
 fn list_concert(text: Str, concert: Concert, rulings_text: Str = "") -> Text {
   // The list is made only from evenings that passed the check against the old reader.
   claim before eligibility.programme(counted, titles) {
@@ -91,17 +95,19 @@ fn list_concert(text: Str, concert: Concert, rulings_text: Str = "") -> Text {
   }
 
   // It's for the roster of the concert's day, with the limits that were asked for, and each verdict
-  // is the one that the register's lines give.
+  // is the one that the register's lines and the rulings give.
   claim before report.concert_list(_, pieces, singers, terms, _, _, _) {
     terms.usual.minimum == concert.minimum
       and terms.usual.percent == concert.percent
       and register.parse(text) returns parsed
+      and rulings.parse(rulings_text) returns ruled
       and whole_register.is_true_list(
         up_to(parsed, concert.date),
+        rulings_up_to(ruled, concert.date),
         concert.period(),
         pieces,
         singers,
-        terms.usual,
+        terms,
       )
   }
 
@@ -124,7 +130,9 @@ fn list_concert(text: Str, concert: Concert, rulings_text: Str = "") -> Text {
   rule = Rule { minimum: concert.minimum, percent: concert.percent }
   terms = Terms.new(rule, resolved, period)
   singers = history.roster.singers()
-  proof whole_register.list_is_true(entries, history, period, pieces, singers, rule)
+  proof whole_register.list_is_true(
+    entries, history, written, resolved, period, pieces, singers, terms,
+  )
   left_out = eligibility.left_out(evenings, pieces)
   notes = doubts.find(entries, period, evenings)
   not_used = unused.find(resolved, period, evenings)

@@ -4,6 +4,7 @@ import unicode
 import ./eligibility { Favours, Piece, Rule, Standing }
 import ./period { Period }
 import ./roster { Singer, SingerId }
+import ./ruling_book { Grant }
 import ./rulings { Ruling }
 
 // A piece is found by its title's key.
@@ -15,10 +16,40 @@ pub type Terms {
   allowed: Set<(SingerId, Text)> = Set(),
 }
 
+pub spec fn grant_to(ruling: Ruling<SingerId>, id: SingerId) -> Grant? {
+  :favour(who, favour) = ruling.decision else return none
+  if who == id { Grant { date: ruling.date, favour } } else { none }
+}
+
+pub spec fn grants_to(resolved: [Ruling<SingerId>], id: SingerId) -> [Grant] {
+  resolved.filter_map(ruling => grant_to(ruling, id))
+}
+
+// Each piece has its last limits, and each singer has what was granted to their number.
+pub spec fn Terms.are_from(self, resolved: [Ruling<SingerId>], period: Period) -> Bool {
+  (every key: Text { @limits.get(key) == ruling_book.limits(resolved, key) })
+    and (every id: SingerId {
+      (@excuses.get(id) else []) == ruling_book.excuses(grants_to(resolved, id))
+    })
+    and (every id: SingerId, key: Text {
+      (@makeups.get((id, key)) else []) == ruling_book.makeups(grants_to(resolved, id), period, key)
+    })
+    and every id: SingerId, key: Text {
+      @allowed.has((id, key)) == ruling_book.is_allowed(grants_to(resolved, id), period, key)
+    }
+}
+
 // None of the rulings is dated after the period. Of those before it, only excuses and limits apply.
 pub fn Terms.new(usual: Rule, resolved: [Ruling<SingerId>], period: Period) -> Terms {
+  claim result.usual == usual and result.are_from(resolved, period)
+
   var terms = Terms { usual }
-  for ruling in resolved { terms.add(ruling, period) }
+  for at, ruling in resolved {
+    invariant terms.usual == usual and terms.are_from(resolved[..at], period)
+
+    terms.add(ruling, period)
+  }
+
   terms
 }
 
@@ -55,4 +86,26 @@ pub fn Terms.standing(self, piece: Piece, singer: Singer) -> Standing {
     @rule(piece),
     @favours(singer.id, unicode.name_key(piece.title)),
   )
+}
+
+// A standing is what the ruling book makes of the singer's marks and of what they were granted.
+pub proof fn standing_is_judged(
+  given: Terms,
+  resolved: [Ruling<SingerId>],
+  period: Period,
+  key: Text,
+  piece: Piece,
+  singer: Singer,
+) {
+  require given.are_from(resolved, period), unicode.name_key(piece.title) == key
+
+  claim if given.standing(piece, singer) returns standing {
+    rule = ruling_book.limits(resolved, key) else given.usual
+    granted = grants_to(resolved, singer.id)
+    judged =
+      ruling_book.judge(standing.tally.attended, standing.tally.missed, granted, period, key, rule)
+    standing.absences == judged.absences
+      and (standing.verdict == :enough) == judged.is_enough
+      and standing.may_sing == judged.may_sing
+  }
 }

@@ -7,10 +7,14 @@ import ./attendance
 import ./doubts
 import ./eligibility { Piece, Rule, Standing }
 import ./history { Evening, History }
+import ./identity
 import ./period { Period }
 import ./register { Change, Entry, Mark, Section }
-import ./roster { Singer }
+import ./roster { Singer, SingerId }
 import ./rulebook { Choir, choir_above, final_name }
+import ./ruling_book { Judgement }
+import ./rulings { Ruling }
+import ./terms { Terms }
 
 // Rules 1 and 2. The marks that the program finds under a singer's number are the ones that the
 // register gave them, under any of their names and in any of their sections, and nobody else's.
@@ -91,81 +95,104 @@ pub spec fn dates_marked(
   if counts { earlier + [entry.date] } else { earlier }
 }
 
-// The standing has the rehearsals that the register's lines say the singer attended and missed, and
-// they may sing exactly when those reach both limits.
-pub spec fn is_true_standing(
+// The limits for the piece with this key: those of its last ruling, or else the options.
+pub spec fn rule_for(written: [Ruling<Text>], key: Text, usual: Rule) -> Rule {
+  ruling_book.limits(written, key) else usual
+}
+
+// What the register's lines and the rulings' lines make of one singer and one piece.
+pub spec fn judgement(
   entries: [Entry],
+  written: [Ruling<Text>],
   period: Period,
   key: Text,
   name: Text,
-  rule: Rule,
+  usual: Rule,
+) -> Judgement {
+  ruling_book.judge(
+    dates_marked(entries, entries.size, period, key, name, :present).size,
+    dates_marked(entries, entries.size, period, key, name, :absent),
+    ruling_book.grants(entries, written, name),
+    period,
+    key,
+    rule_for(written, key, usual),
+  )
+}
+
+// The standing has the rehearsals that the register's lines say the singer attended and missed,
+// and the absences and the verdict that the rulings make of those.
+pub spec fn is_true_standing(
+  entries: [Entry],
+  written: [Ruling<Text>],
+  period: Period,
+  key: Text,
+  name: Text,
+  usual: Rule,
   standing: Standing,
 ) -> Bool {
-  attended = dates_marked(entries, entries.size, period, key, name, :present).size
-  missed = dates_marked(entries, entries.size, period, key, name, :absent)
-  is_enough = attended >= rule.minimum and 100 * attended >= rule.percent * (attended + missed.size)
-  standing.tally.attended == attended
-    and standing.tally.missed == missed
-    and standing.may_sing == is_enough
+  judged = judgement(entries, written, period, key, name, usual)
+  standing.tally.attended == dates_marked(entries, entries.size, period, key, name, :present).size
+    and standing.tally.missed == dates_marked(entries, entries.size, period, key, name, :absent)
+    and standing.absences == judged.absences
+    and (standing.verdict == :enough) == judged.is_enough
+    and standing.may_sing == judged.may_sing
 }
 
 // The singers are the roster at the end of the entries, and each has a true standing for each
 // piece.
 pub spec fn is_true_list(
   entries: [Entry],
+  written: [Ruling<Text>],
   period: Period,
   pieces: [Piece],
   singers: [Singer],
-  rule: Rule,
+  given: Terms,
 ) -> Bool {
   roster.are_members(singers, choir_above(entries, entries.size)) and every piece in pieces {
     every singer in singers {
       if unicode.name_key(piece.title) returns key
-          and eligibility.standing(piece, singer, rule, eligibility.Favours {
-            excuses: [],
-            makeups: [],
-            is_allowed: false,
-          }) returns standing {
-        is_true_standing(entries, period, key, singer.name, rule, standing)
+          and given.standing(piece, singer) returns standing {
+        is_true_standing(entries, written, period, key, singer.name, given.usual, standing)
       }
     }
   }
 }
 
-// Rules 1, 2, 5 and 6, for a whole list.
+// Rules 1, 2, 5 and 6, and the first half of rule 11, for a whole list.
 pub proof fn list_is_true(
   entries: [Entry],
   replayed: History,
+  written: [Ruling<Text>],
+  resolved: [Ruling<SingerId>],
   period: Period,
   pieces: [Piece],
   singers: [Singer],
-  rule: Rule,
+  given: Terms,
 ) {
   spec evenings = replayed.evenings.filter(evening => period.has(evening.date))
 
   require replayed.is_replay_of(entries), roster.are_members(singers, replayed.roster.choir())
+  require identity.are_resolved(entries, written, resolved), given.are_from(resolved, period)
   require every piece in pieces {
     if unicode.name_key(piece.title) returns key {
       piece.evenings == eligibility.evenings_of(evenings, key)
     }
   }
 
-  claim is_true_list(entries, period, pieces, singers, rule)
+  claim is_true_list(entries, written, period, pieces, singers, given)
 
   prove every piece in pieces {
     every singer in singers {
       if unicode.name_key(piece.title) returns key
-          and eligibility.standing(piece, singer, rule, eligibility.Favours {
-            excuses: [],
-            makeups: [],
-            is_allowed: false,
-          }) returns standing {
-        is_true_standing(entries, period, key, singer.name, rule, standing)
+          and given.standing(piece, singer) returns standing {
+        is_true_standing(entries, written, period, key, singer.name, given.usual, standing)
       }
     }
   } by {
     if unicode.name_key(piece.title) returns key {
-      standing_is_true(entries, replayed, period, key, piece, singer, rule)
+      grants_agree(entries, replayed, written, resolved, singer.id)
+      limits_agree(entries, written, resolved, key)
+      standing_is_true(entries, replayed, written, resolved, period, key, piece, singer, given)
     }
   }
 }

@@ -124,28 +124,76 @@ proof fn dates_agree(
   }
 }
 
+// What's granted to a singer's number is what the rulings grant them under any of their names.
+proof fn grants_agree(
+  entries: [Entry],
+  replayed: History,
+  written: [Ruling<Text>],
+  resolved: [Ruling<SingerId>],
+  id: SingerId,
+) {
+  require replayed.is_replay_of(entries), id < replayed.roster.names.size
+  require identity.are_resolved(entries, written, resolved)
+
+  claim terms.grants_to(resolved, id)
+    == ruling_book.grants(entries, written, replayed.roster.names[id])
+
+  if written.size > 0 {
+    last = written.size - 1
+    grants_agree(entries, replayed, written[..last], resolved[..last], id)
+    prove identity.is_resolved(entries, written[last], resolved[last])
+    if resolved[last].decision is :favour(who, _) {
+      numbers_last(entries, ruling_book.count_through(entries, written[last].date), who)
+    }
+
+    prove terms.grant_to(resolved[last], id)
+      == ruling_book.grant(entries, written[last], replayed.roster.names[id])
+    prove written == written[..last] + [written[last]]
+    prove resolved == resolved[..last] + [resolved[last]]
+  }
+}
+
+proof fn limits_agree(
+  entries: [Entry],
+  written: [Ruling<Text>],
+  resolved: [Ruling<SingerId>],
+  key: Text,
+) {
+  require identity.are_resolved(entries, written, resolved)
+
+  claim ruling_book.limits(resolved, key) == ruling_book.limits(written, key)
+
+  if written.size > 0 {
+    last = written.size - 1
+    limits_agree(entries, written[..last], resolved[..last], key)
+  }
+}
+
 proof fn standing_is_true(
   entries: [Entry],
   replayed: History,
+  written: [Ruling<Text>],
+  resolved: [Ruling<SingerId>],
   period: Period,
   key: Text,
   piece: Piece,
   singer: Singer,
-  rule: Rule,
+  given: Terms,
 ) {
   spec evenings = replayed.evenings.filter(evening => period.has(evening.date))
 
   require replayed.is_replay_of(entries), replayed.roster.names.get(singer.id) == singer.name
+  require unicode.name_key(piece.title) == key
   require piece.evenings == eligibility.evenings_of(evenings, key)
+  require given.are_from(resolved, period)
+  require terms.grants_to(resolved, singer.id) == ruling_book.grants(entries, written, singer.name)
+  require ruling_book.limits(resolved, key) == ruling_book.limits(written, key)
 
-  claim if eligibility.standing(piece, singer, rule, eligibility.Favours {
-    excuses: [],
-    makeups: [],
-    is_allowed: false,
-  }) returns standing {
-    is_true_standing(entries, period, key, singer.name, rule, standing)
+  claim if given.standing(piece, singer) returns standing {
+    is_true_standing(entries, written, period, key, singer.name, given.usual, standing)
   }
 
+  terms.standing_is_judged(given, resolved, period, key, piece, singer)
   prove every evening in piece.evenings { history.has_each_once(evening.singers) }
   dates_agree(entries, replayed, entries.size, replayed.evenings, period, key, singer.id, :present)
   dates_agree(entries, replayed, entries.size, replayed.evenings, period, key, singer.id, :absent)
