@@ -105,6 +105,10 @@ pub spec fn count(all: [Absence], status: Status) -> Int {
   all.count(absence => absence.status == status)
 }
 
+pub spec fn reaches(rule: Rule, attended: Int, missed: Int) -> Bool {
+  attended >= rule.minimum and 100 * attended >= rule.percent * (attended + missed)
+}
+
 pub spec data Judgement { absences: List<Absence>, is_enough: Bool, may_sing: Bool }
 
 // For a singer with this many marks of present for a piece, and marks of absent on these dates.
@@ -118,9 +122,7 @@ pub spec fn judge(
 ) -> Judgement {
   days = if present > 0 { makeups(granted, period, key) } else { [] }
   all = settled(absent, excuses(granted), days)
-  attended = present + count(all, :made_up)
-  is_enough =
-    attended >= rule.minimum and 100 * attended >= rule.percent * (attended + count(all, :missed))
+  is_enough = reaches(rule, present + count(all, :made_up), count(all, :missed))
   may_sing = is_enough or (present > 0 and is_allowed(granted, period, key))
   Judgement { absences: all, is_enough, may_sing }
 }

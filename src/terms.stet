@@ -108,4 +108,17 @@ pub proof fn standing_is_judged(
       and (standing.verdict == :enough) == judged.is_enough
       and standing.may_sing == judged.may_sing
   }
+
+  if given.standing(piece, singer) returns standing {
+    granted = grants_to(resolved, singer.id)
+    favours = given.favours(singer.id, key)
+    prove favours.excuses == ruling_book.excuses(granted)
+    prove favours.makeups == ruling_book.makeups(granted, period, key)
+    prove favours.is_allowed == ruling_book.is_allowed(granted, period, key)
+    prove (standing.verdict == :enough) == ruling_book.reaches(
+      ruling_book.limits(resolved, key) else given.usual,
+      standing.tally.attended + ruling_book.count(standing.absences, :made_up),
+      ruling_book.count(standing.absences, :missed),
+    )
+  }
 }
