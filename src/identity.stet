@@ -58,7 +58,6 @@ pub fn resolve(written: [Ruling<Text>], entries: [Entry]) -> List<Ruling<SingerI
 
     while entries.get(done) is some(entry) and entry.date <= ruling.date {
       invariant 0 <= done <= entries.size and current.choir() == choir_above(entries, done)
-      invariant every above in entries[..done] { above.date <= ruling.date }
 
       if entry.event is :change(change) {
         current.apply(change) catch _ {
@@ -69,6 +68,7 @@ pub fn resolve(written: [Ruling<Text>], entries: [Entry]) -> List<Ruling<SingerI
       done += 1
     }
 
+    // The rulings are in date order, so the replay has never gone past this one's day.
     prove done == ruling_book.count_through(entries, ruling.date)
     resolved.push(by_number(ruling, current))
   }

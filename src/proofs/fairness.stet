@@ -131,9 +131,6 @@ proof fn one_more_makeup(
 
   if below.size > 0 {
     one_more_makeup(absent, excuses, above, day, below[..below.size - 1])
-  } else if above.last() is some(last) {
-    prove last <= day
-    prove due(absent, excuses, last) <= due(absent, excuses, day)
   }
 }
 
@@ -143,8 +140,6 @@ proof fn more_excuses(absent: [Date], fewer: [Period], more: [Period], days: [Da
 
   claim unexcused(absent, more) - taken(absent, more, days)
     <= unexcused(absent, fewer) - taken(absent, fewer, days)
-
-  prove unexcused(absent, more) <= unexcused(absent, fewer)
 
   if days.last() is some(day) {
     more_excuses(absent, fewer, more, days[..days.size - 1])

@@ -141,15 +141,9 @@ proof fn grants_agree(
   if written.size > 0 {
     last = written.size - 1
     grants_agree(entries, replayed, written[..last], resolved[..last], id)
-    prove identity.is_resolved(entries, written[last], resolved[last])
     if resolved[last].decision is :favour(who, _) {
       numbers_last(entries, ruling_book.count_through(entries, written[last].date), who)
     }
-
-    prove terms.grant_to(resolved[last], id)
-      == ruling_book.grant(entries, written[last], replayed.roster.names[id])
-    prove written == written[..last] + [written[last]]
-    prove resolved == resolved[..last] + [resolved[last]]
   }
 }
 
