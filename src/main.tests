@@ -443,19 +443,26 @@ test "a name in a note is tidied and safe to show" {
 
 // Returns the bytes that it takes to list one piece, from an evening with this many pieces and
 // singers. Only one is listed, since the list itself has a row for each singer and piece.
-fn bytes_to_list(pieces: Size, singers: Size) -> Int {
+fn bytes_to_list(pieces: Size, singers: Size, has_rulings: Bool) -> Int {
   joins = List.filled_by(singers, n => "2026-09-01 | join | Singer {n} | alto\n").join("")
   titles = List.filled_by(pieces, n => "Piece {n}").join("; ")
   text = "{joins}2026-09-07 | rehearsal | all | {titles} | {"P".repeat(singers)}"
+  rulings_text = List
+    .filled_by(if has_rulings { singers } else { 0 }, n => """
+      2026-09-07 | excuse | Singer {n} | 2026-09-07 | 2026-09-07
+      2026-09-07 | makeup | Singer {n} | Piece 0
+      """)
+    .join("\n")
   concert = Concert { date: none, since: none, pieces: ["Piece 0"] }
-  sim.bytes_allocated(() => { _ = list_concert(text, concert) })
+  sim.bytes_allocated(() => { _ = list_concert(text, concert, rulings_text) })
 }
 
 // Rule 10. A copy of the roster, or just of the marks, for each piece would take at least a byte
 // for each of the 50 times 200 pairs.
 test "more pieces on an evening take no more memory in a large choir than in a small one" {
-  in_small = bytes_to_list(51, 1) - bytes_to_list(1, 1)
-  in_large = bytes_to_list(51, 201) - bytes_to_list(1, 201)
+  has_rulings = each(false, true)
+  in_small = bytes_to_list(51, 1, has_rulings) - bytes_to_list(1, 1, has_rulings)
+  in_large = bytes_to_list(51, 201, has_rulings) - bytes_to_list(1, 201, has_rulings)
   expect in_large - in_small < 50 * 200 / 2
 }
 
