@@ -34,10 +34,72 @@ The second of those prints:
 | `--piece TITLE` | List only this piece. It can be repeated. |
 | `--minimum N` | How many rehearsals of a piece a singer needs (2). |
 | `--percent N` | The share that they need of those they were called to (75). |
+| `--rulings FILE` | Apply the director's excuses, make-ups, allowances and limits, as described below. |
 
 `evening` shows who held each position at a date's rehearsals, which helps in mending a line with the wrong number of marks.
 
-The exit code is 1 for a mistake in the register, 2 for a wrong command line, an unreadable file or nothing to show, 3 if output was lost, and 4 if the old reader disagrees.
+The exit code is 1 for a mistake in the register or the rulings, 2 for a wrong command line, an unreadable file or nothing to show, 3 if output was lost, and 4 if the old reader disagrees.
+
+## The director's rulings
+Rulings go in a file of their own, so the register keeps saying who came. The file follows the register's rules for text, comments, date order, names and titles. NAME is whoever has that name on the roster at the end of DATE, and the ruling follows them from there as their marks do.
+
+    DATE | excuse | NAME | FIRST DAY | LAST DAY
+    DATE | makeup | NAME | PIECE
+    DATE | allow | NAME | PIECE
+    DATE | limits | PIECE | MINIMUM | PERCENT
+
+- **excuse.** Their absences on those days, from any piece, no longer count among the rehearsals that they were called to. The days may be before or after DATE, and marks of present still count.
+- **makeup.** One absence from that piece, on or before DATE, counts as attended. It takes the earliest that isn't excused, or else the earliest that is.
+- **allow.** They may sing that piece although they fall short.
+- **limits.** These replace `--minimum` and `--percent` for that piece. The last such line wins.
+
+A make-up or an allowance needs a counted mark of present for that piece in the dates. Rulings dated after `--concert` are ignored, if they're well formed and in order. Of those before `--since`, only excuses and limits apply.
+
+For example, examples/autumn.rulings has:
+
+    # The director's rulings for the autumn term.
+    2026-09-10 | excuse | Dev Rao | 2026-09-01 | 2026-09-10
+    2026-10-06 | makeup | Bea Ortiz | Gloria
+    2026-10-06 | makeup | Ann Park | Gloria
+    2026-10-13 | allow | Finn Berg | Gloria
+    2026-10-13 | limits | Ave verum | 3 | 50
+
+`tmp/main list examples/autumn.register --rulings examples/autumn.rulings` prints:
+
+    To sing a piece: at least 2 rehearsals of it, and 75% of those called to.
+
+    Ave verum: 3 of 5 may sing (at least 3 rehearsals, and 50%)
+      yes  soprano  Eve Novak  attended 3 of 4; missed 2026-09-14
+      yes  alto     Bea Ortiz  attended 3 of 4; missed 2026-10-05
+      yes  alto     Ann Park   attended 4 of 4
+      no   tenor    Finn Berg  attended 2 of 2, needs at least 3; not in the choir for 2
+      no   bass     Dev Rao    attended 2 of 3, needs at least 3; missed 2026-10-12; excused 2026-09-07
+
+    Gloria: 5 of 5 may sing
+      yes  soprano  Eve Novak  attended 2 of 2; not called to 1
+      yes  alto     Bea Ortiz  attended 2 of 2; made up 2026-10-05; not called to 1
+      yes  alto     Ann Park   attended 2 of 2; not called to 1
+      yes  tenor    Finn Berg  attended 1 of 1, needs at least 2, but allowed; not in the choir for 2
+      yes  bass     Dev Rao    attended 2 of 2; excused 2026-09-07
+
+    Not counted for or against anyone:
+      2026-09-28 (line 12): 4 marks for 5 singers
+
+    Rulings not used:
+      2026-10-06 (line 4): no absence to make up
+
+    Checked 6 evenings against the old reader.
+
+Bea's make-up, Finn's allowance and Dev's excuse each win them a place in the Gloria. The Ave verum now needs three rehearsals, which Finn and Dev don't have, since an excuse isn't an attendance. Ann had nothing to make up.
+
+**`Rulings not used:`** covers the rulings that are dated from `--since` to `--concert`, whatever `--piece` says and even if the singer has left. Each row gives the first of these that fits, and changes nothing in the list:
+
+- **`no rehearsal of PIECE`** in the dates. Check the title's spelling.
+- **`no mark of present`,** for a make-up or an allowance.
+- **`no absence to make up`.** There was none on or before its date, or the make-ups above it took them all.
+- **`no absence to excuse`** on its days, whatever other rulings say.
+
+A malformed line, a name that isn't on that day's roster, a first day after the last, or a PIECE that's empty or has a `;` gives no list, and the message names `rulings line N`.
 
 ## The notes, and putting the register right
 The register can't tell what you meant, so `list` counts every line as it stands, and says where to look. The notes cover the dates from `--since` to `--concert`, and change no verdict, count, reason or exit code. If a line is right, leave it, and its note stays. If it's wrong, mend it in an editor, since the writer only adds lines, and run `list` again.
@@ -72,25 +134,30 @@ The Python writer still keeps the register. For a rehearsal it takes the names o
     python3 legacy/register_reader.py my.register 2026-09-07
 
 ## How sure it is
-src/rulebook.stet says what a register means, in names, sections and positions, and shares no code with the program. src/whole_register.stet states the rules for a whole register in its terms. The proofs take those two as right, so read them beside NOTES.md.
+src/rulebook.stet says what a register means, in names, sections and positions, and shares no code with the program. src/ruling_book.stet says what the rulings mean. src/whole_register.stet states the rules for a whole list in their terms, and src/fairness.stet what rulings can never do. The proofs take those four as right, so read them beside NOTES.md.
 
 **Proved,** starting from the parsed lines:
 - The changes are accepted exactly when each fits the roster above it, and a refusal names the first that doesn't. Each rehearsal gets the roster of the lines above it, and nobody holds two positions.
 - A singer has the marks at the positions that they held, under any of their names, in any of their sections and from before any time away. They have nobody else's.
 - Nobody is counted absent or present before they joined, while they were away, at another section's rehearsal or on an evening with the wrong number of marks.
 - A piece gets each of its evenings in the dates once, and no others. The pieces are those of `--piece`, or without it, each one that was rehearsed in the dates.
-- For each piece, the list has a row for each singer on the concert's roster. It says "yes" beside their name exactly when their marks reach both limits, and never without a mark of present. The number who may sing is the number of those rows. Attending more never costs a singer their place.
+- For each piece, the list has a row for each singer on the concert's roster. It says "yes" beside their name exactly when they reach both of the piece's limits, counting their excuses and make-ups, or have an allowance. With no rulings, their marks alone decide. The number who may sing is the number of those rows. Attending more never costs a singer their place.
+- Whatever the rulings, nobody may sing a piece without a counted mark of present for it.
+- Each of a singer's absences is just one of missed, made up and excused, as the rules above say, and they stay in the register's order.
+- The rulings up to the concert are accepted exactly when each name is on its day's roster, and a refusal names the first that isn't.
+- A ruling about a singer follows them as their marks do. It changes nobody else's verdict, absences or limits.
+- Adding an excuse, a make-up or an allowance, anywhere in date order, never costs anyone their place.
 - Each piece that was rehearsed in the dates is either listed or among those that are also rehearsed, and never both.
-- The notes change no verdict, count or reason: the pieces' lists are made without them.
+- The notes and "Rulings not used" change no verdict, count or reason: the pieces' lists are made without them.
 - The lines worth checking are just the repeats and joins described above, each with the right name or line M, in the register's order. A join is noted as a former singer's exactly when it brings one back.
 - Apart from help, nothing goes to standard output until the check below has passed. That check gives the old reader the same text, and covers every evening that's used.
 
-The parser is proved to give one entry for each line that isn't blank or a comment, and to accept only lines that are in date order.
+Each of the two parsers is proved to give one entry for each line that isn't blank or a comment, and to accept only lines that are in date order.
 
-**Where the proofs stop:** they don't cover how the text is split into lines, what the parser makes of a line's fields, or the reading of the command line. They end at a row's cells, before those are laid out as a table, and at what the notes are about, before they're worded and added to the list. They don't say which spellings are the same name or title, and they assume that the code doesn't panic or run out of memory. They don't show that a good register gets a list, since the parser or the old reader could refuse it.
+**Where the proofs stop:** they don't cover how the text is split into lines, what the parsers make of a line's fields, or the reading of the command line. They end at a row's cells, before those are laid out as a table, and at what the notes are about, before they're worded and added to the list. They don't say which spellings are the same name or title, and they assume that the code doesn't panic or run out of memory. They don't show that a good register gets a list, since a parser or the old reader could refuse it.
 
-**Checked on every run:** the old reader finds just the same rehearsal lines in the dates, and gives each the same date, sections, pieces, marks and singer in each position. It knows nothing of who a singer was on other evenings, or of eligibility, and isn't asked about changes below the last evening.
+**Checked on every run:** the old reader finds just the same rehearsal lines in the dates, and gives each the same date, sections, pieces, marks and singer in each position. It knows nothing of who a singer was on other evenings, or of rulings or eligibility, and isn't asked about changes below the last evening.
 
-**Only tested:** splitting the lines and parsing their fields, which spellings are the same, the options, the layout, the wording of reasons and headings, the counts after "not in the choir for" and "not called to", the "Not counted" and "Checked" paragraphs, the printing of the notes, the spelling of titles and their order without `--piece` or after "Also rehearsed", what `evening` shows, the exit codes and all of the Python. The whole output of both commands is compared with a separate model on made-up choirs, with and without `--concert`, `--since` and `--piece`, and with names and titles typed in many ways. The writer is tested with a disk that fills at each byte of a line. Another test counts the bytes that a list allocates, to see that they don't grow with an evening's pieces times its roster. The list itself is held in memory, and has a row for each singer and listed piece, with each date that they missed.
+**Only tested:** splitting the lines and parsing their fields, which spellings are the same, the options, the layout, the wording of reasons and headings, with the numbers and dates in a reason and the limits in a heading, which rulings are under "Rulings not used" and why, the counts after "not in the choir for" and "not called to", the "Not counted" and "Checked" paragraphs, the printing of the notes, the spelling of titles and their order without `--piece` or after "Also rehearsed", what `evening` shows, the exit codes and all of the Python. The whole output of both commands is compared with a separate model on made-up choirs, with and without `--concert`, `--since`, `--piece` and `--rulings`, and with names and titles typed in many ways. The writer is tested with a disk that fills at each byte of a line. Another test counts the bytes that a list allocates, to see that they don't grow with an evening's pieces times its roster, with or without rulings. The list itself is held in memory, and has a row for each singer and listed piece, with the date of each absence.
 
-The largest made-up choir has 3,000 evenings and 200 singers, and its list takes about 5 seconds. The old reader replays every change for each evening, so twice the years take about four times as long. `--since` avoids that.
+The largest made-up choir has 3,000 evenings, 200 singers and 10,000 rulings, and its list takes about 5 seconds. The old reader replays every change for each evening, so twice the years take about four times as long. `--since` avoids that.

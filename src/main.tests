@@ -4,6 +4,7 @@ import server/scenarios { CommandResult, run_command, write_file }
 import ./old_reader { OldRegister, RehearsalLine }
 
 const autumn: [u8] = embed "../examples/autumn.register"
+const autumn_rulings: [u8] = embed "../examples/autumn.rulings"
 
 fn with_tool(scene: fn()) {
   scenarios.run(main, autostart: false, () => {
@@ -800,5 +801,35 @@ test "rulings keep to the dates, and are pointed out whatever --piece says" with
 
         Checked 3 evenings against the old reader.
         """)
+  })
+}
+
+test "README.md's example of rulings" with scenarios {
+  with_tool(() => {
+    expect list_with(autumn.utf8_lossy(), autumn_rulings.utf8_lossy()) == printed("""
+      To sing a piece: at least 2 rehearsals of it, and 75% of those called to.
+
+      Ave verum: 3 of 5 may sing (at least 3 rehearsals, and 50%)
+        yes  soprano  Eve Novak  attended 3 of 4; missed 2026-09-14
+        yes  alto     Bea Ortiz  attended 3 of 4; missed 2026-10-05
+        yes  alto     Ann Park   attended 4 of 4
+        no   tenor    Finn Berg  attended 2 of 2, needs at least 3; not in the choir for 2
+        no   bass     Dev Rao    attended 2 of 3, needs at least 3; missed 2026-10-12; excused 2026-09-07
+
+      Gloria: 5 of 5 may sing
+        yes  soprano  Eve Novak  attended 2 of 2; not called to 1
+        yes  alto     Bea Ortiz  attended 2 of 2; made up 2026-10-05; not called to 1
+        yes  alto     Ann Park   attended 2 of 2; not called to 1
+        yes  tenor    Finn Berg  attended 1 of 1, needs at least 2, but allowed; not in the choir for 2
+        yes  bass     Dev Rao    attended 2 of 2; excused 2026-09-07
+
+      Not counted for or against anyone:
+        2026-09-28 (line 12): 4 marks for 5 singers
+
+      Rulings not used:
+        2026-10-06 (line 4): no absence to make up
+
+      Checked 6 evenings against the old reader.
+      """)
   })
 }
