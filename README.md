@@ -90,7 +90,7 @@ For example, examples/autumn.rulings has:
 
     Checked 6 evenings against the old reader.
 
-Bea's make-up, Finn's allowance and Dev's excuse each win them a place in the Gloria. The Ave verum now needs three rehearsals, which Finn and Dev don't have, since an excuse isn't an attendance. Ann had nothing to make up.
+Bea's make-up, Finn's allowance and Dev's excuse each win them a place in the Gloria. The Ave verum now needs three rehearsals, which Finn and Dev don't have: Dev's excuse doesn't count as one. Ann had nothing to make up.
 
 **`Rulings not used:`** covers the rulings that are dated from `--since` to `--concert`, whatever `--piece` says and even if the singer has left. Each row gives the first of these that fits, and changes nothing in the list:
 
