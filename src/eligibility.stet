@@ -71,11 +71,18 @@ pub fn standing(piece: Piece, singer: Singer, rule: Rule, favours: Favours) -> S
 
   tally = attendance.tally(piece.evenings, singer.id)
   has_mark = tally.attended > 0
+
+  // Everything that can stand in for a rehearsal depends on this, and the minimum is at least 1.
+  prove if has_mark {
+    any evening in piece.evenings { attendance.is_marked(evening, singer.id, :present) }
+  }
+
   makeups: [Date] = if has_mark { favours.makeups } else { [] }
   settled = absences.settle(tally.missed, favours.excuses, makeups)
   attended = tally.attended + absences.count(settled, :made_up)
   verdict = rule.verdict(attended, absences.count(settled, :missed))
   may_sing = verdict == :enough or (favours.is_allowed and has_mark)
+  prove if may_sing { has_mark }
   Standing { singer, tally, absences: settled, verdict, may_sing }
 }
 
