@@ -1,7 +1,7 @@
 # Notes
 
 ## Open questions
-None.
+Should `--dress` also bar someone who has no counted mark that day? The director's rule is that a singer who "wasn't there" gets a no. But rules 3, 4 and 5 forbid counting an absence against someone who wasn't in the choir then, whose section wasn't called, or whose evening has the wrong number of marks. Those rules are kept, so such a singer's other rehearsals decide. To bar them, the owner would have to change those rules.
 
 ## Rules that must always hold
 1. A mark goes to the singer who held its position that evening.
@@ -9,13 +9,14 @@ None.
 3. I'm never counted absent before I joined, or while I was away from the choir.
 4. I'm never counted absent from another section's rehearsal.
 5. An evening with the wrong number of marks counts neither for nor against anyone.
-6. I may sing a piece exactly when I've rehearsed it enough, counting my excuses and make-ups, or the director allows it. Whatever the rulings, I never may without a counted mark of present for it.
+6. I may sing a piece exactly when I've rehearsed it enough, counting my excuses and make-ups, and didn't miss its dress rehearsal, or else when the director allows it. Whatever the rulings, I never may without a counted mark of present for it.
 7. The secretary never gets a list that rests on an evening which the old reader reads differently, or that leaves out one which it finds in the dates.
 8. The notes, "Also rehearsed", "Worth checking" and "Rulings not used", change no verdict, count or reason.
 9. Every piece that was rehearsed in the dates is either listed or named as also rehearsed, and never both.
 10. Memory doesn't grow with the number of pieces on an evening times the size of its roster.
 11. A ruling about me follows me as my marks do, and changes nobody else's verdict or reason.
 12. Adding an excuse, a make-up or an allowance never costs anyone their place.
+13. `--dress` never turns a no into a yes, and changes nothing in the list of a piece that wasn't rehearsed that day. Without it, nobody has missed a dress rehearsal.
 
 ## Other rules
 "In the dates" means from `--since` to `--concert`.
@@ -49,3 +50,7 @@ None.
 - "Rulings not used" covers the rulings that are dated in the dates, whatever `--piece` says and even if the singer has left. An allowance that isn't needed, an excuse that repeats another and limits that a later line replaces aren't among them.
 - A ruling's MINIMUM and PERCENT are written as the options are, so "50%" is a mistake.
 - A mistake in the rulings refuses the whole list. One in the register is named before it, and a malformed ruling before a name that isn't on the roster. A rulings file that isn't UTF-8 is unreadable, as a register is.
+- A singer missed a piece's dress rehearsal if, on the day of `--dress`, they have a counted mark of absent for that piece and no counted mark of present for it. So coming only for another piece, or sitting in on another section, doesn't help. Nor does a rehearsal that day with the wrong number of marks.
+- Only an allowance lets a singer off the dress rehearsal. An excuse, a make-up or a `limits` ruling doesn't.
+- `--dress` needs a rehearsal on its day, in the dates. Any will do, even one with no pieces or the wrong number of marks, which then bars nobody.
+- A `--dress` day that's outside the dates or has no rehearsal is named after a mistake in either file or a disagreement with the old reader, and before a piece that wasn't rehearsed.
