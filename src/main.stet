@@ -7,7 +7,7 @@ import time { Date }
 import ./cross_check { CheckError }
 import ./doubts
 import ./eligibility { Minimum, NeverRehearsed, Percent, Rule }
-import ./history { BadChange, History }
+import ./history { BadChange, Evening, History }
 import ./identity
 import ./period { Period }
 import ./register { BadLine, Entry }
@@ -30,6 +30,7 @@ data Concert {
   minimum: Minimum = 2,       // how many rehearsals of a piece a singer needs
   percent: Percent = 75,      // the share that they need of those they were called to
   rulings: cli.File? = none,  // apply the director's excuses, make-ups, allowances and limits
+  dress: Date? = none,        // make this day's rehearsal compulsory for its pieces
 }
 
 Command is cli.Cli
@@ -38,7 +39,8 @@ Concert is cli.Cli {
   date as "--concert DATE",
   since as "--since DATE",
   pieces as "--piece TITLE",
-  rulings as "--rulings FILE"
+  rulings as "--rulings FILE",
+  dress as "--dress DATE"
 }
 
 // Rule 7. Apart from help, all that's printed is a command's answer, once the check has passed.
@@ -63,6 +65,19 @@ spec fn up_to(entries: [Entry], last: Date?) -> [Entry] {
 
 spec fn rulings_up_to(written: [Ruling<Text>], last: Date?) -> [Ruling<Text>] {
   written.filter(ruling => last is not some(date) or ruling.date <= date)
+}
+
+// `evenings` are those in the period.
+fn check_dress(day: Date, period: Period, evenings: [Evening]) {
+  claim succeeds == (period.has(day) and any evening in evenings { evening.date == day })
+
+  if not period.has(day) {
+    fail NotFound { message: "the dress rehearsal on {day} is before --since or after --concert" }
+  }
+
+  if not evenings.any(evening => evening.date == day) {
+    fail NotFound { message: "there's no rehearsal on {day} to be the dress rehearsal" }
+  }
 }
 
 fn list_concert(text: Str, concert: Concert, rulings_text: Str = "") -> Text {
@@ -124,6 +139,7 @@ fn list_concert(text: Str, concert: Concert, rulings_text: Str = "") -> Text {
   period = concert.period()
   evenings = history.evenings.filter(evening => period.has(evening.date))
   cross_check.check(text, period, evenings)
+  if concert.dress is some(day) { check_dress(day, period, evenings) }
 
   pieces = eligibility.programme(evenings, concert.pieces.map(spelling.tidy))
   if pieces.is_empty() { fail NotFound { message: "found no rehearsal of any piece" } }

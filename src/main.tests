@@ -833,3 +833,45 @@ test "README.md's example of rulings" with scenarios {
       """)
   })
 }
+
+const gloria_and_kyrie = """
+  2026-09-01 | join | Ann | soprano
+  2026-09-01 | join | Bea | alto
+  2026-09-01 | join | Cy | tenor
+  2026-09-01 | join | Dev | bass
+  2026-09-07 | rehearsal | all | Gloria; Kyrie | PPPA
+  2026-09-14 | rehearsal | all | Gloria; Kyrie | PPAA
+  2026-09-21 | rehearsal | all | Gloria | PPPP
+  2026-10-12 | rehearsal | all | Gloria | PAAA
+  """
+
+test "--dress needs a day that has a rehearsal" with scenarios {
+  with_tool(() => {
+    write_file("r", gloria_and_kyrie)
+
+    // The last two would be refused anyway, with a message that doesn't mention the dress.
+    options = each("", "--piece Credo", "--since 2026-10-11 --concert 2026-10-11")
+    expect run_command("list r --dress 2026-10-11 {options}")
+      == refused(2, "there's no rehearsal on 2026-10-11 to be the dress rehearsal")
+  })
+}
+
+test "--dress has to be in the dates, and may be at either end of them" with scenarios {
+  with_tool(() => {
+    write_file("r", gloria_and_kyrie)
+    dress = "list r --dress 2026-10-12"
+    expect run_command("{dress} {each("--concert 2026-10-10", "--since 2026-10-13")}")
+      == refused(2, "the dress rehearsal on 2026-10-12 is before --since or after --concert")
+    expect run_command("{dress} --since 2026-10-12 --concert 2026-10-12").exit_code == 0
+  })
+}
+
+test "--dress takes a date, is only for list, and is in the help" with scenarios {
+  with_tool(() => {
+    answer = run_command("list autumn --dress {each("Monday", "2026-02-30", "")}")
+    expect answer.exit_code == 2 and answer.stdout == ""
+    expect answer.stderr.lines()[0].contains("--dress")
+    expect run_command("evening autumn 2026-09-07 --dress 2026-09-07").exit_code == 2
+    expect run_command("list --help").stdout.contains("--dress DATE")
+  })
+}
