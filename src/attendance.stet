@@ -63,6 +63,14 @@ pub fn tally(evenings: [Evening], id: SingerId) -> Tally {
   total
 }
 
+// The singer was counted absent from one of the day's rehearsals, and present at none. So someone
+// who wasn't in the choir or wasn't called hasn't missed the day, and a rehearsal with the wrong
+// number of marks makes no difference (rules 3, 4 and 5).
+pub fn missed_day(evenings: [Evening], id: SingerId, day: Date) -> Bool {
+  evenings.any(evening => evening.date == day and outcome(evening, id) == :missed)
+    and not evenings.any(evening => evening.date == day and outcome(evening, id) == :attended)
+}
+
 // An evening could be struck from the register, and a singer would be no better or worse off, if
 // it has the wrong number of marks, they weren't on its roster or their section wasn't called.
 pub proof fn unfair_evenings_never_count(

@@ -20,12 +20,14 @@ pub type Verdict = enough | too_few | share_too_low
 // What the director has granted one singer, as it bears on one piece.
 pub data Favours { excuses: List<Period>, makeups: List<Date>, is_allowed: Bool }
 
-// `tally` is by the marks alone, and `absences` says what the rulings make of its missed dates.
+// `tally` and `missed_dress` are by the marks alone, and `absences` says what the rulings make of
+// the tally's missed dates.
 pub data Standing {
   singer: Singer,
   tally: Tally,
   absences: List<Absence>,
   verdict: Verdict,
+  missed_dress: Bool,
   may_sing: Bool,
 }
 
@@ -33,6 +35,9 @@ pub data Standing {
 pub fn Standing.attended(self) -> Size { @tally.attended + absences.count(@absences, :made_up) }
 
 pub fn Standing.missed(self) -> Size { absences.count(@absences, :missed) }
+
+// Only an allowance lets a singer who falls short sing.
+pub fn Standing.falls_short(self) -> Bool { @verdict != :enough or @missed_dress }
 
 // `evenings` are those on which the piece was rehearsed.
 pub data Piece { title: Text, evenings: List<Evening> }
@@ -50,7 +55,13 @@ pub proof fn attending_never_hurts(rule: Rule, worse: (Size, Size), better: (Siz
   claim if rule.verdict(worse.0, worse.1) == :enough { rule.verdict(better.0, better.1) == :enough }
 }
 
-pub fn standing(piece: Piece, singer: Singer, rule: Rule, favours: Favours) -> Standing {
+pub fn standing(
+  piece: Piece,
+  singer: Singer,
+  rule: Rule,
+  dress: Date?,
+  favours: Favours,
+) -> Standing {
   claim result.singer == singer and result.tally == attendance.tally(piece.evenings, singer.id)
   claim result.absences == ruling_book.settled(
     result.tally.missed,
@@ -61,8 +72,11 @@ pub fn standing(piece: Piece, singer: Singer, rule: Rule, favours: Favours) -> S
     == (result.attended() >= rule.minimum
       and result.attended() * (100 - rule.percent) >= result.missed() * rule.percent)
 
+  claim result.missed_dress
+    == (dress is some(day) and attendance.missed_day(piece.evenings, singer.id, day))
   claim result.may_sing
-    == (result.verdict == :enough or (favours.is_allowed and result.tally.attended > 0))
+    == ((result.verdict == :enough and not result.missed_dress)
+      or (favours.is_allowed and result.tally.attended > 0))
 
   // Whatever the options and the rulings, nobody sings a piece that they never rehearsed.
   claim if result.may_sing {
@@ -81,9 +95,10 @@ pub fn standing(piece: Piece, singer: Singer, rule: Rule, favours: Favours) -> S
   settled = absences.settle(tally.missed, favours.excuses, makeups)
   attended = tally.attended + absences.count(settled, :made_up)
   verdict = rule.verdict(attended, absences.count(settled, :missed))
-  may_sing = verdict == :enough or (favours.is_allowed and has_mark)
+  missed_dress = dress is some(day) and attendance.missed_day(piece.evenings, singer.id, day)
+  may_sing = (verdict == :enough and not missed_dress) or (favours.is_allowed and has_mark)
   prove if may_sing { has_mark }
-  Standing { singer, tally, absences: settled, verdict, may_sing }
+  Standing { singer, tally, absences: settled, verdict, missed_dress, may_sing }
 }
 
 pub data NeverRehearsed { title: Text }

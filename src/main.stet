@@ -144,7 +144,7 @@ fn list_concert(text: Str, concert: Concert, rulings_text: Str = "") -> Text {
   pieces = eligibility.programme(evenings, concert.pieces.map(spelling.tidy))
   if pieces.is_empty() { fail NotFound { message: "found no rehearsal of any piece" } }
   rule = Rule { minimum: concert.minimum, percent: concert.percent }
-  terms = Terms.new(rule, resolved, period)
+  terms = Terms.new(rule, concert.dress, resolved, period)
   singers = history.roster.singers()
   proof whole_register.list_is_true(
     entries, history, written, resolved, period, pieces, singers, terms,

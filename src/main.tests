@@ -875,3 +875,177 @@ test "--dress takes a date, is only for list, and is in the help" with scenarios
     expect run_command("list --help").stdout.contains("--dress DATE")
   })
 }
+
+test "whoever missed the dress rehearsal may not sing its pieces" with scenarios {
+  with_tool(() => {
+    write_file("r", gloria_and_kyrie)
+    expect run_command("list r --dress 2026-10-12") == printed("""
+      To sing a piece: at least 2 rehearsals of it, and 75% of those called to.
+      The dress rehearsal on 2026-10-12 is compulsory for its pieces.
+
+      Gloria: 1 of 4 may sing
+        yes  soprano  Ann  attended 4 of 4
+        no   alto     Bea  attended 3 of 4, missed the dress rehearsal; missed 2026-10-12
+        no   tenor    Cy   attended 2 of 4, below 75%, missed the dress rehearsal; missed 2026-09-14, 2026-10-12
+        no   bass     Dev  attended 1 of 4, needs at least 2, missed the dress rehearsal; missed 2026-09-07, 2026-09-14, 2026-10-12
+
+      Kyrie: 2 of 4 may sing
+        yes  soprano  Ann  attended 2 of 2
+        yes  alto     Bea  attended 2 of 2
+        no   tenor    Cy   attended 1 of 2, needs at least 2; missed 2026-09-14
+        no   bass     Dev  attended 0 of 2, needs at least 2; missed 2026-09-07, 2026-09-14
+
+      Checked 4 evenings against the old reader.
+      """)
+  })
+}
+
+test "an excuse, a make-up or lower limits let nobody off the dress rehearsal" with scenarios {
+  rulings_text = """
+    2026-10-13 | excuse | Bea | 2026-10-12 | 2026-10-12
+    2026-10-13 | makeup | Cy | Gloria
+    2026-10-13 | makeup | Cy | Gloria
+    2026-10-13 | limits | Gloria | 1 | 0
+    """
+  with_tool(() => {
+    expect list_with(gloria_and_kyrie, rulings_text, "--dress 2026-10-12 --piece Gloria")
+      == printed("""
+        To sing a piece: at least 2 rehearsals of it, and 75% of those called to.
+        The dress rehearsal on 2026-10-12 is compulsory for its pieces.
+
+        Gloria: 1 of 4 may sing (at least 1 rehearsal, and 0%)
+          yes  soprano  Ann  attended 4 of 4
+          no   alto     Bea  attended 3 of 3, missed the dress rehearsal; excused 2026-10-12
+          no   tenor    Cy   attended 4 of 4, missed the dress rehearsal; made up 2026-09-14, 2026-10-12
+          no   bass     Dev  attended 1 of 4, missed the dress rehearsal; missed 2026-09-07, 2026-09-14, 2026-10-12
+
+        Also rehearsed: Kyrie
+
+        Checked 4 evenings against the old reader.
+        """)
+  })
+}
+
+test "an allowance lets a singer off the dress rehearsal, given a mark of present" with scenarios {
+  register_text = """
+    2026-09-01 | join | Ann | soprano
+    2026-09-01 | join | Bea | alto
+    2026-09-01 | join | Cy | tenor
+    2026-09-01 | join | Dev | bass
+    2026-09-07 | rehearsal | all | Gloria | PPPA
+    2026-09-14 | rehearsal | all | Gloria | PPAA
+    2026-09-21 | rehearsal | all | Gloria | PPPA
+    2026-10-12 | rehearsal | all | Gloria | PAAA
+    """
+  rulings_text = """
+    2026-10-13 | allow | Ann | Gloria
+    2026-10-13 | allow | Bea | Gloria
+    2026-10-13 | allow | Cy | Gloria
+    2026-10-13 | allow | Dev | Gloria
+    """
+  with_tool(() => {
+    expect list_with(register_text, rulings_text, "--dress 2026-10-12") == printed("""
+      To sing a piece: at least 2 rehearsals of it, and 75% of those called to.
+      The dress rehearsal on 2026-10-12 is compulsory for its pieces.
+
+      Gloria: 3 of 4 may sing
+        yes  soprano  Ann  attended 4 of 4
+        yes  alto     Bea  attended 3 of 4, missed the dress rehearsal, but allowed; missed 2026-10-12
+        yes  tenor    Cy   attended 2 of 4, below 75%, missed the dress rehearsal, but allowed; missed 2026-09-14, 2026-10-12
+        no   bass     Dev  attended 0 of 4, needs at least 2, missed the dress rehearsal; missed 2026-09-07, 2026-09-14, 2026-09-21, 2026-10-12
+
+      Rulings not used:
+        2026-10-13 (line 4): no mark of present
+
+      Checked 4 evenings against the old reader.
+      """)
+  })
+}
+
+test "one of the day's rehearsals of a piece is enough, but not one of another piece"
+    with scenarios {
+  register_text = """
+    2026-09-01 | join | Ann | soprano
+    2026-09-01 | join | Bea | alto
+    2026-09-01 | join | Cy | tenor
+    2026-09-01 | join | Dev | bass
+    2026-09-07 | rehearsal | all | Gloria; Kyrie | PPPP
+    2026-10-12 | rehearsal | all | Gloria; Kyrie | PPAA
+    2026-10-12 | rehearsal | all | gloria | PAPA
+    """
+  with_tool(() => {
+    write_file("r", register_text)
+    expect run_command("list r --dress 2026-10-12 --minimum 1 --percent 0") == printed("""
+      To sing a piece: at least 1 rehearsal of it, and 0% of those called to.
+      The dress rehearsal on 2026-10-12 is compulsory for its pieces.
+
+      Gloria: 3 of 4 may sing
+        yes  soprano  Ann  attended 3 of 3
+        yes  alto     Bea  attended 2 of 3; missed 2026-10-12
+        yes  tenor    Cy   attended 2 of 3; missed 2026-10-12
+        no   bass     Dev  attended 1 of 3, missed the dress rehearsal; missed 2026-10-12, 2026-10-12
+
+      Kyrie: 2 of 4 may sing
+        yes  soprano  Ann  attended 2 of 2
+        yes  alto     Bea  attended 2 of 2
+        no   tenor    Cy   attended 1 of 2, missed the dress rehearsal; missed 2026-10-12
+        no   bass     Dev  attended 1 of 2, missed the dress rehearsal; missed 2026-10-12
+
+      Worth checking:
+        2026-10-12 (line 7): may repeat line 6, and both count
+
+      Checked 3 evenings against the old reader.
+      """)
+  })
+}
+
+test "missing the dress rehearsal follows a singer, and a later rehearsal doesn't mend it"
+    with scenarios {
+  register_text = """
+    2026-09-01 | join | Ann | soprano
+    2026-09-01 | join | Bea | alto
+    2026-09-01 | join | Cy | tenor
+    2026-09-01 | join | Dev | bass
+    2026-09-07 | rehearsal | all | Gloria | PPPP
+    2026-09-14 | rehearsal | all | Gloria | PPPP
+    2026-10-12 | rehearsal | all | Gloria | APPP
+    2026-10-13 | rename | Ann | Ann Park
+    2026-10-13 | move | Ann Park | alto
+    2026-10-14 | rehearsal | all | Gloria | APPP
+    """
+  with_tool(() => {
+    write_file("r", register_text)
+    expect run_command("list r --dress 2026-10-12 --concert 2026-10-17") == printed("""
+      To sing a piece: at least 2 rehearsals of it, and 75% of those called to.
+      The dress rehearsal on 2026-10-12 is compulsory for its pieces.
+
+      Gloria: 3 of 4 may sing
+        yes  alto   Bea       attended 3 of 4; missed 2026-10-14
+        no   alto   Ann Park  attended 3 of 4, missed the dress rehearsal; missed 2026-10-12
+        yes  tenor  Cy        attended 4 of 4
+        yes  bass   Dev       attended 4 of 4
+
+      Checked 4 evenings against the old reader.
+      """)
+  })
+}
+
+test "the dress rehearsal needn't have any of the listed pieces" with scenarios {
+  with_tool(() => {
+    write_file("r", gloria_and_kyrie)
+    expect run_command("list r --dress 2026-10-12 --piece Kyrie") == printed("""
+      To sing a piece: at least 2 rehearsals of it, and 75% of those called to.
+      The dress rehearsal on 2026-10-12 is compulsory for its pieces.
+
+      Kyrie: 2 of 4 may sing
+        yes  soprano  Ann  attended 2 of 2
+        yes  alto     Bea  attended 2 of 2
+        no   tenor    Cy   attended 1 of 2, needs at least 2; missed 2026-09-14
+        no   bass     Dev  attended 0 of 2, needs at least 2; missed 2026-09-07, 2026-09-14
+
+      Also rehearsed: Gloria
+
+      Checked 4 evenings against the old reader.
+      """)
+  })
+}

@@ -65,7 +65,8 @@ fn reason(standing: Standing, rule: Rule) -> Text {
     :share_too_low => text.add(", below {rule.percent}%")
   }
 
-  if standing.may_sing and standing.verdict != :enough { text.add(", but allowed") }
+  if standing.missed_dress { text.add(", missed the dress rehearsal") }
+  if standing.may_sing and standing.falls_short() { text.add(", but allowed") }
   text.add(dates_part("missed", standing.absences, :missed))
   text.add(dates_part("made up", standing.absences, :made_up))
   text.add(dates_part("excused", standing.absences, :excused))
@@ -119,9 +120,11 @@ fn piece_list(piece: Piece, singers: [Singer], terms: Terms) -> Text {
     + indented_table(rows, [])
 }
 
-fn introduction(rule: Rule) -> Text {
+fn introduction(rule: Rule, dress: Date?) -> Text {
   needed = rule.minimum.with_noun("rehearsal")
-  "To sing a piece: at least {needed} of it, and {rule.percent}% of those called to.\n"
+  limits = "To sing a piece: at least {needed} of it, and {rule.percent}% of those called to.\n"
+  day = dress else return limits
+  "{limits}The dress rehearsal on {day} is compulsory for its pieces.\n"
 }
 
 fn line_row(date: Date, line: Int, remark: Str) -> Text {
@@ -194,12 +197,13 @@ pub fn concert_list(
   // The notes only follow them (rule 8).
   spec lists = pieces.map(piece => piece_list(piece, singers, terms))
   claim result
-    == introduction(terms.usual)
+    == introduction(terms.usual, terms.dress)
       + "\n"
       + lists.join("\n")
       + "\n"
       + footnotes(evenings, left_out, notes, not_used)
 
   body = pieces.map(piece => piece_list(piece, singers, terms)).join("\n")
-  "{introduction(terms.usual)}\n{body}\n{footnotes(evenings, left_out, notes, not_used)}"
+  top = introduction(terms.usual, terms.dress)
+  "{top}\n{body}\n{footnotes(evenings, left_out, notes, not_used)}"
 }

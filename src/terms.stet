@@ -10,6 +10,7 @@ import ./rulings { Ruling }
 // A piece is found by its title's key.
 pub type Terms {
   pub readonly usual: Rule,
+  pub readonly dress: Date?,
   limits: Map<Text, Rule> = Map(),
   excuses: Map<SingerId, List<Period>> = Map(),
   makeups: Map<(SingerId, Text), List<Date>> = Map(),
@@ -40,12 +41,14 @@ pub spec fn Terms.are_from(self, resolved: [Ruling<SingerId>], period: Period) -
 }
 
 // None of the rulings is dated after the period. Of those before it, only excuses and limits apply.
-pub fn Terms.new(usual: Rule, resolved: [Ruling<SingerId>], period: Period) -> Terms {
-  claim result.usual == usual and result.are_from(resolved, period)
+pub fn Terms.new(usual: Rule, dress: Date?, resolved: [Ruling<SingerId>], period: Period) -> Terms {
+  claim result.usual == usual and result.dress == dress and result.are_from(resolved, period)
 
-  var terms = Terms { usual }
+  var terms = Terms { usual, dress }
   for at, ruling in resolved {
-    invariant terms.usual == usual and terms.are_from(resolved[..at], period)
+    invariant terms.usual == usual
+      and terms.dress == dress
+      and terms.are_from(resolved[..at], period)
 
     terms.add(ruling, period)
   }
@@ -84,6 +87,7 @@ pub fn Terms.standing(self, piece: Piece, singer: Singer) -> Standing {
     piece,
     singer,
     @rule(piece),
+    @dress,
     @favours(singer.id, unicode.name_key(piece.title)),
   )
 }
