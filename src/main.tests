@@ -1049,3 +1049,66 @@ test "the dress rehearsal needn't have any of the listed pieces" with scenarios 
       """)
   })
 }
+
+// Rules 3 and 4. Cy is away, Dev isn't called until he moves, and Eve joins below the rehearsal.
+test "nobody misses a dress rehearsal that they weren't in the choir for, or called to"
+    with scenarios {
+  register_text = """
+    2026-09-01 | join | Ann | soprano
+    2026-09-01 | join | Cy | alto
+    2026-09-01 | join | Dev | bass
+    2026-09-07 | rehearsal | all | Gloria | PPP
+    2026-10-01 | leave | Cy
+    2026-10-12 | rehearsal | soprano, alto | Gloria | AA
+    2026-10-12 | join | Eve | soprano
+    2026-10-13 | join | Cy | alto
+    2026-10-13 | move | Dev | alto
+    2026-10-14 | rehearsal | all | Gloria | PPPP
+    """
+  with_tool(() => {
+    write_file("r", register_text)
+    expect run_command("list r --dress 2026-10-12 --minimum 1 --percent 50") == printed("""
+      To sing a piece: at least 1 rehearsal of it, and 50% of those called to.
+      The dress rehearsal on 2026-10-12 is compulsory for its pieces.
+
+      Gloria: 3 of 4 may sing
+        no   soprano  Ann  attended 2 of 3, missed the dress rehearsal; missed 2026-10-12
+        yes  soprano  Eve  attended 1 of 1; not in the choir for 2
+        yes  alto     Cy   attended 2 of 2; not in the choir for 1
+        yes  alto     Dev  attended 2 of 2; not called to 1
+
+      Worth checking:
+        2026-10-13 (line 8): Cy is taken for the singer who left at line 5
+
+      Checked 3 evenings against the old reader.
+      """)
+  })
+}
+
+// Returns the verdict of an alto who has rehearsed enough, if these are the dress day's rehearsals.
+fn verdict_after_dress(rehearsals: [Str]) -> Text {
+  text = "2026-09-01 | join | Ann | alto\n2026-09-07 | rehearsal | all | Gloria | P\n"
+    + rehearsals.map(fields => "2026-10-12 | rehearsal | {fields}\n").join("")
+  dress = Date.parse("2026-10-12") else panic("that's a date")
+  concert = Concert { date: none, since: none, pieces: [], minimum: 1, percent: 0, dress }
+  list = list_concert(text, concert)
+  row = list.lines().first_where(line => line.contains("attended")) else panic("there's a singer")
+  row.words().first() else panic("it has a verdict")
+}
+
+// Rule 5.
+test "a dress rehearsal with the wrong number of marks neither bars anyone nor lets them off" {
+  miscounted = "all | Gloria | {each("", "AA", "PP")}"
+  expect verdict_after_dress([miscounted]) == "yes"
+  expect verdict_after_dress([miscounted, "all | Gloria | P"]) == "yes"
+  expect verdict_after_dress([miscounted, "all | Gloria | A"]) == "no"
+}
+
+test "sitting in on another section doesn't stand for the dress rehearsal" {
+  expect verdict_after_dress(["bass | Gloria | P", "alto | Gloria | A"]) == "no"
+  expect verdict_after_dress(["bass | Gloria | A", "alto | Gloria | P"]) == "yes"
+}
+
+test "a dress rehearsal with no pieces bars nobody" {
+  expect verdict_after_dress(["all | | A"]) == "yes"
+}

@@ -29,7 +29,7 @@ INVISIBLE = "\xad\u061c\u200b\u200e\u200f\u202a\u202b\u202c\u202d\u202e\u2060\u2
 Evening = namedtuple("Evening", "date line called titles miscount shown")
 
 # The options of `list`. A date may be None, and `titles` empty.
-Request = namedtuple("Request", "since concert titles minimum percent has_rulings")
+Request = namedtuple("Request", "since concert titles minimum percent has_rulings dress")
 
 # `person` is None for limits, and `title` for an excuse. `pair` is the two days or the two limits.
 Ruling = namedtuple("Ruling", "line date kind person title pair")
@@ -174,6 +174,9 @@ class Choir:
             objection = f", needs at least {minimum}"
         elif Fraction(len(came), len(came + missed)) < Fraction(percent, 100):
             objection = f", below {percent}%"
+        at_dress = {what for date, what in record if date == request.dress}
+        if "absent" in at_dress and "present" not in at_dress:
+            objection += ", missed the dress rehearsal"
         is_allowed = objection and present and grants(person, "allow", piece, request)
         row = f"{'no' if objection and not is_allowed else 'yes'} {person.section} {person.name}"
         row += f" attended {len(came)} of {len(came + missed)}{objection}"
@@ -189,6 +192,11 @@ class Choir:
     def expected_list(self, request):
         """Returns the exit code and the lines that `list` should give, if the concert is today."""
         evenings = [evening for evening in self.evenings if is_since(evening.date, request)]
+        if dress := request.dress:
+            if not is_since(dress, request) or (request.concert and dress > request.concert):
+                return 2, [f"choir: the dress rehearsal on {dress} is before --since or after --concert"]
+            if dress not in [evening.date for evening in evenings]:
+                return 2, [f"choir: there's no rehearsal on {dress} to be the dress rehearsal"]
         spelling, counted = {}, Counter()
         for evening in evenings:
             for title in evening.titles:
@@ -203,6 +211,8 @@ class Choir:
 
         needed = plural(request.minimum, "rehearsal")
         lines = [f"To sing a piece: at least {needed} of it, and {request.percent}% of those called to."]
+        if dress:
+            lines.append(f"The dress rehearsal on {dress} is compulsory for its pieces.")
         rulings = self.director.rulings if request.has_rulings else []
         limits = {ruling.title.lower(): ruling.pair for ruling in rulings if ruling.kind == "limits"}
         for piece in [title.lower() for title in request.titles] or spelling:
@@ -312,7 +322,7 @@ def plural(count, noun):
 def list_arguments(rng, request):
     arguments = ["list", "register", "--minimum", request.minimum, "--percent", request.percent]
     arguments += ["--rulings", "rulings"] if request.has_rulings else []
-    for option, date in [("--since", request.since), ("--concert", request.concert)]:
+    for option, date in [("--since", request.since), ("--concert", request.concert), ("--dress", request.dress)]:
         arguments += [option, date] if date else []
     return arguments + [word for title in request.titles for word in ["--piece", retype(rng, title)]]
 
@@ -334,7 +344,7 @@ def compare(seed, steps, names, pieces, uses_writer):
     choir = Choir(rng, names, pieces, uses_writer)
     choir.live(steps)
     concert = choir.date if seed % 4 != 3 else None
-    whole = Request(None, concert, [], rng.randint(1, 3), rng.choice([0, 50, 75, 100]), False)
+    whole = Request(None, concert, [], rng.randint(1, 3), rng.choice([0, 50, 75, 100]), False, None)
     titles = [respell(rng, piece) for piece in rng.choices(pieces, k=rng.randint(1, 3))]
     since = choir.date_near_an_evening()
     part = rng.choice([{"since": since}, {"titles": titles}, {"since": since, "titles": titles}])
@@ -342,6 +352,14 @@ def compare(seed, steps, names, pieces, uses_writer):
     requests = [whole, whole._replace(**part)]
     requests += [request._replace(has_rulings=True) for request in requests]
     cases = [(list_arguments(rng, request), choir.expected_list(request)) for request in requests]
+
+    # One dress day always has a rehearsal. The other may have none, or be outside the dates.
+    days = [evening.date for evening in choir.evenings]
+    dress_rng = random.Random(f"dress {seed}")
+    near = dress_rng.choice(days[len(days) // 2:]) + datetime.timedelta(dress_rng.choice([0, 0, 0, 1]))
+    dressed = [whole._replace(dress=dress_rng.choice(days), has_rulings=seed % 3 != 0)]
+    dressed.append(whole._replace(dress=near, has_rulings=seed % 2 == 0, **part))
+    cases += [(list_arguments(dress_rng, request), choir.expected_list(request)) for request in dressed]
 
     if concert:
         choir.live(5)  # Nothing after the concert may show in its list.
