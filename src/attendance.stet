@@ -67,6 +67,12 @@ pub fn tally(evenings: [Evening], id: SingerId) -> Tally {
 // who wasn't in the choir or wasn't called hasn't missed the day, and a rehearsal with the wrong
 // number of marks makes no difference (rules 3, 4 and 5).
 pub fn missed_day(evenings: [Evening], id: SingerId, day: Date) -> Bool {
+  claim if every evening in evenings { history.has_each_once(evening.singers) } {
+    result
+      == (marked_dates(evenings, id, :absent).has(day)
+        and not marked_dates(evenings, id, :present).has(day))
+  }
+
   evenings.any(evening => evening.date == day and outcome(evening, id) == :missed)
     and not evenings.any(evening => evening.date == day and outcome(evening, id) == :attended)
 }
@@ -78,6 +84,7 @@ pub proof fn unfair_evenings_never_count(
   struck: [Evening],
   at: Size,
   id: SingerId,
+  day: Date,
 ) {
   require at < evenings.size, struck == evenings[..at] + evenings[at + 1..]
   require evenings[at].rehearsal.marks.size != evenings[at].singers.size
@@ -87,4 +94,5 @@ pub proof fn unfair_evenings_never_count(
 
   claim tally(evenings, id).attended == tally(struck, id).attended
   claim tally(evenings, id).missed == tally(struck, id).missed
+  claim missed_day(evenings, id, day) == missed_day(struck, id, day)
 }

@@ -9,7 +9,7 @@ import ./period { Period }
 import ./register { Entry }
 import ./ruling_book { Grant, count, is_excused, settled }
 import ./rulings { Ruling }
-import ./whole_register { dates_marked, judgement, rule_for }
+import ./whole_register { dates_marked, judgement, missed_dress, rule_for }
 
 // Rule 6. Whatever the rulings, nobody may sing a piece without a counted mark of present for it.
 pub proof fn nobody_sings_unrehearsed(
@@ -19,28 +19,32 @@ pub proof fn nobody_sings_unrehearsed(
   key: Text,
   name: Text,
   usual: Rule,
+  dress: Date?,
 ) {
   require dates_marked(entries, entries.size, period, key, name, :present).size == 0
 
-  claim not judgement(entries, written, period, key, name, usual).may_sing
+  claim not judgement(entries, written, period, key, name, usual, dress).may_sing
 }
 
 // With no rulings, every absence is missed, and a singer may sing exactly when their marks reach
-// both limits.
+// both limits and they didn't miss the dress rehearsal.
 pub proof fn marks_alone_decide_without_rulings(
   entries: [Entry],
   period: Period,
   key: Text,
   name: Text,
   usual: Rule,
+  dress: Date?,
 ) {
   spec present = dates_marked(entries, entries.size, period, key, name, :present).size
   spec absent = dates_marked(entries, entries.size, period, key, name, :absent).size
-  spec judged = judgement(entries, [], period, key, name, usual)
+  spec judged = judgement(entries, [], period, key, name, usual, dress)
 
   claim every absence in judged.absences { absence.status == :missed }
   claim judged.may_sing
-    == (present >= usual.minimum and 100 * present >= usual.percent * (present + absent))
+    == (present >= usual.minimum
+      and 100 * present >= usual.percent * (present + absent)
+      and not missed_dress(entries, period, key, name, dress))
 }
 
 // Rule 11. A ruling about someone else could be struck out, and a singer would have the same
@@ -54,12 +58,13 @@ pub proof fn a_ruling_touches_nobody_else(
   key: Text,
   name: Text,
   usual: Rule,
+  dress: Date?,
 ) {
   require ruling.decision is :favour(who, _)
     and ruling_book.meant(entries, ruling.date, who) != name
 
-  claim judgement(entries, above + [ruling] + below, period, key, name, usual)
-    == judgement(entries, above + below, period, key, name, usual)
+  claim judgement(entries, above + [ruling] + below, period, key, name, usual, dress)
+    == judgement(entries, above + below, period, key, name, usual, dress)
   claim rule_for(above + [ruling] + below, key, usual) == rule_for(above + below, key, usual)
 
   favours_set_no_limits(above, ruling, below, key)
@@ -77,11 +82,12 @@ pub proof fn a_favour_never_costs_a_place(
   key: Text,
   name: Text,
   usual: Rule,
+  dress: Date?,
 ) {
   require ruling.decision is :favour(_, _), ruling_book.in_date_order(above + [ruling] + below)
 
-  claim if judgement(entries, above + below, period, key, name, usual).may_sing {
-    judgement(entries, above + [ruling] + below, period, key, name, usual).may_sing
+  claim if judgement(entries, above + below, period, key, name, usual, dress).may_sing {
+    judgement(entries, above + [ruling] + below, period, key, name, usual, dress).may_sing
   }
 
   favours_set_no_limits(above, ruling, below, key)
@@ -91,6 +97,7 @@ pub proof fn a_favour_never_costs_a_place(
     a_grant_never_hurts(
       dates_marked(entries, entries.size, period, key, name, :present).size,
       dates_marked(entries, entries.size, period, key, name, :absent),
+      missed_dress(entries, period, key, name, dress),
       ruling_book.grants(entries, above, name),
       added,
       ruling_book.grants(entries, below, name),

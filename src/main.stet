@@ -109,11 +109,12 @@ fn list_concert(text: Str, concert: Concert, rulings_text: Str = "") -> Text {
     any doubts.find(_, _, source) returned found { source == counted and found == noted }
   }
 
-  // It's for the roster of the concert's day, with the limits that were asked for, and each verdict
-  // is the one that the register's lines and the rulings give.
+  // It's for the roster of the concert's day, with the limits and the dress rehearsal that were
+  // asked for, and each verdict is the one that the register's lines and the rulings give.
   claim before report.concert_list(_, pieces, singers, terms, _, _, _) {
     terms.usual.minimum == concert.minimum
       and terms.usual.percent == concert.percent
+      and terms.dress == concert.dress
       and register.parse(text) returns parsed
       and rulings.parse(rulings_text) returns ruled
       and whole_register.is_true_list(

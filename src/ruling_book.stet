@@ -109,12 +109,18 @@ pub spec fn reaches(rule: Rule, attended: Int, missed: Int) -> Bool {
   attended >= rule.minimum and 100 * attended >= rule.percent * (attended + missed)
 }
 
-pub spec data Judgement { absences: List<Absence>, is_enough: Bool, may_sing: Bool }
+pub spec data Judgement {
+  absences: List<Absence>,
+  is_enough: Bool,
+  missed_dress: Bool,
+  may_sing: Bool,
+}
 
 // For a singer with this many marks of present for a piece, and marks of absent on these dates.
 pub spec fn judge(
   present: Int,
   absent: [Date],
+  missed_dress: Bool,
   granted: [Grant],
   period: Period,
   key: Text,
@@ -123,6 +129,6 @@ pub spec fn judge(
   days = if present > 0 { makeups(granted, period, key) } else { [] }
   all = settled(absent, excuses(granted), days)
   is_enough = reaches(rule, present + count(all, :made_up), count(all, :missed))
-  may_sing = is_enough or (present > 0 and is_allowed(granted, period, key))
-  Judgement { absences: all, is_enough, may_sing }
+  may_sing = (is_enough and not missed_dress) or (present > 0 and is_allowed(granted, period, key))
+  Judgement { absences: all, is_enough, missed_dress, may_sing }
 }

@@ -106,8 +106,10 @@ pub proof fn standing_is_judged(
   claim if given.standing(piece, singer) returns standing {
     rule = ruling_book.limits(resolved, key) else given.usual
     granted = grants_to(resolved, singer.id)
-    judged =
-      ruling_book.judge(standing.tally.attended, standing.tally.missed, granted, period, key, rule)
+    judged = ruling_book.judge(
+      standing.tally.attended, standing.tally.missed, standing.missed_dress, granted, period, key,
+      rule,
+    )
     standing.absences == judged.absences
       and (standing.verdict == :enough) == judged.is_enough
       and standing.may_sing == judged.may_sing

@@ -95,6 +95,20 @@ pub spec fn dates_marked(
   if counts { earlier + [entry.date] } else { earlier }
 }
 
+// On the day of the dress rehearsal, the singer has a mark of absent for the piece with this key,
+// and no mark of present for it.
+pub spec fn missed_dress(
+  entries: [Entry],
+  period: Period,
+  key: Text,
+  name: Text,
+  dress: Date?,
+) -> Bool {
+  dress is some(day)
+    and dates_marked(entries, entries.size, period, key, name, :absent).has(day)
+    and not dates_marked(entries, entries.size, period, key, name, :present).has(day)
+}
+
 // The limits for the piece with this key: those of its last ruling, or else the options.
 pub spec fn rule_for(written: [Ruling<Text>], key: Text, usual: Rule) -> Rule {
   ruling_book.limits(written, key) else usual
@@ -108,10 +122,12 @@ pub spec fn judgement(
   key: Text,
   name: Text,
   usual: Rule,
+  dress: Date?,
 ) -> Judgement {
   ruling_book.judge(
     dates_marked(entries, entries.size, period, key, name, :present).size,
     dates_marked(entries, entries.size, period, key, name, :absent),
+    missed_dress(entries, period, key, name, dress),
     ruling_book.grants(entries, written, name),
     period,
     key,
@@ -128,13 +144,15 @@ pub spec fn is_true_standing(
   key: Text,
   name: Text,
   usual: Rule,
+  dress: Date?,
   standing: Standing,
 ) -> Bool {
-  judged = judgement(entries, written, period, key, name, usual)
+  judged = judgement(entries, written, period, key, name, usual, dress)
   standing.tally.attended == dates_marked(entries, entries.size, period, key, name, :present).size
     and standing.tally.missed == dates_marked(entries, entries.size, period, key, name, :absent)
     and standing.absences == judged.absences
     and (standing.verdict == :enough) == judged.is_enough
+    and standing.missed_dress == judged.missed_dress
     and standing.may_sing == judged.may_sing
 }
 
@@ -152,7 +170,9 @@ pub spec fn is_true_list(
     every singer in singers {
       if unicode.name_key(piece.title) returns key
           and given.standing(piece, singer) returns standing {
-        is_true_standing(entries, written, period, key, singer.name, given.usual, standing)
+        is_true_standing(
+          entries, written, period, key, singer.name, given.usual, given.dress, standing,
+        )
       }
     }
   }
@@ -185,7 +205,9 @@ pub proof fn list_is_true(
     every singer in singers {
       if unicode.name_key(piece.title) returns key
           and given.standing(piece, singer) returns standing {
-        is_true_standing(entries, written, period, key, singer.name, given.usual, standing)
+        is_true_standing(
+          entries, written, period, key, singer.name, given.usual, given.dress, standing,
+        )
       }
     }
   } by {

@@ -151,6 +151,7 @@ proof fn more_excuses(absent: [Date], fewer: [Period], more: [Period], days: [Da
 proof fn a_grant_never_hurts(
   present: Int,
   absent: [Date],
+  has_missed_dress: Bool,
   above: [Grant],
   added: Grant,
   below: [Grant],
@@ -160,8 +161,24 @@ proof fn a_grant_never_hurts(
 ) {
   require grants_in_order(above + [added] + below)
 
-  claim if ruling_book.judge(present, absent, above + below, period, key, rule).may_sing {
-    ruling_book.judge(present, absent, above + [added] + below, period, key, rule).may_sing
+  claim if ruling_book.judge(
+    present,
+    absent,
+    has_missed_dress,
+    above + below,
+    period,
+    key,
+    rule,
+  ).may_sing {
+    ruling_book.judge(
+      present,
+      absent,
+      has_missed_dress,
+      above + [added] + below,
+      period,
+      key,
+      rule,
+    ).may_sing
   }
 
   fewer = ruling_book.excuses(above + below)

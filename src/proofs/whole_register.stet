@@ -184,7 +184,7 @@ proof fn standing_is_true(
   require ruling_book.limits(resolved, key) == ruling_book.limits(written, key)
 
   claim if given.standing(piece, singer) returns standing {
-    is_true_standing(entries, written, period, key, singer.name, given.usual, standing)
+    is_true_standing(entries, written, period, key, singer.name, given.usual, given.dress, standing)
   }
 
   terms.standing_is_judged(given, resolved, period, key, piece, singer)
