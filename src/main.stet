@@ -98,6 +98,13 @@ fn list_concert(text: Str, concert: Concert, rulings_text: Str = "") -> Text {
     eligibility.accounts_for_each_piece(counted, listed, also)
   }
 
+  // There's no list for a dress rehearsal that isn't among those evenings.
+  claim before report.concert_list(counted, _, _, _, _, _, _) {
+    if concert.dress is some(day) {
+      concert.period().has(day) and any evening in counted { evening.date == day }
+    }
+  }
+
   // The lines worth checking are looked for from the top of the register to the concert.
   claim before doubts.find(lines, dates, _) {
     dates == concert.period()
