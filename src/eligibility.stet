@@ -97,6 +97,8 @@ pub fn standing(
   verdict = rule.verdict(attended, absences.count(settled, :missed))
   missed_dress = dress is some(day) and attendance.missed_day(piece.evenings, singer.id, day)
   may_sing = (verdict == :enough and not missed_dress) or (favours.is_allowed and has_mark)
+
+  // Reaching the limits takes a mark of present, and so does an allowance.
   prove if may_sing { has_mark }
   Standing { singer, tally, absences: settled, verdict, missed_dress, may_sing }
 }
@@ -119,6 +121,7 @@ pub fn pieces_by_key(evenings: [Evening]) -> Map<Text, Piece> {
 
   var pieces = Map<Text, Piece>()
   for at, evening in evenings {
+    // `add_evening` needs each piece to be under its title's key.
     invariant is_keyed(pieces)
 
     // Each piece has its evenings among those seen so far.

@@ -54,6 +54,8 @@ pub fn resolve(written: [Ruling<Text>], entries: [Entry]) -> List<Ruling<SingerI
     }
 
     invariant every above in written[..at] { ruling_book.fits(entries, above) }
+
+    // Each ruling above this one has the number of the singer that it names.
     invariant are_resolved(entries, written[..at], resolved)
 
     while entries.get(done) is some(entry) and entry.date <= ruling.date {
