@@ -35,6 +35,7 @@ The second of those prints:
 | `--minimum N` | How many rehearsals of a piece a singer needs (2). |
 | `--percent N` | The share that they need of those they were called to (75). |
 | `--rulings FILE` | Apply the director's excuses, make-ups, allowances and limits, as described below. |
+| `--dress DATE` | Make that day's rehearsal compulsory for its pieces, as described below. |
 
 `evening` shows who held each position at a date's rehearsals, which helps in mending a line with the wrong number of marks.
 
@@ -101,6 +102,34 @@ Bea's make-up, Finn's allowance and Dev's excuse each win them a place in the Gl
 
 A malformed line, a name that isn't on that day's roster, a first day after the last, or a PIECE that's empty or has a `;` gives no list, and the message names `rulings line N`.
 
+## The dress rehearsal
+With `--dress DATE`, a singer who missed that day's rehearsal of a piece may not sing it, even if they reach both limits. If the piece was rehearsed more than once that day, one of those is enough. The dress rehearsal still counts as an ordinary one too, and so do any after it.
+
+`tmp/main list examples/autumn.register --dress 2026-10-05 --piece "Ave verum"` prints:
+
+    To sing a piece: at least 2 rehearsals of it, and 75% of those called to.
+    The dress rehearsal on 2026-10-05 is compulsory for its pieces.
+
+    Ave verum: 3 of 5 may sing
+      yes  soprano  Eve Novak  attended 3 of 4; missed 2026-09-14
+      no   alto     Bea Ortiz  attended 3 of 4, missed the dress rehearsal; missed 2026-10-05
+      yes  alto     Ann Park   attended 4 of 4
+      yes  tenor    Finn Berg  attended 2 of 2; not in the choir for 2
+      no   bass     Dev Rao    attended 2 of 4, below 75%; missed 2026-09-07, 2026-10-12
+
+    Also rehearsed: Gloria
+
+    Not counted for or against anyone:
+      2026-09-28 (line 12): 4 marks for 5 singers
+
+    Checked 6 evenings against the old reader.
+
+Bea reaches both limits, but wasn't there that day. An allowance would let her off, and her reason would then have `, missed the dress rehearsal, but allowed`. An excuse, a make-up or a `limits` ruling wouldn't.
+
+**Only a counted mark of absent bars anyone.** As on any evening, nobody is absent if they weren't in the choir or their section wasn't called. A rehearsal with the wrong number of marks counts neither for nor against anyone, so if the dress rehearsal is under "Not counted", mend its line and run `list` again.
+
+If DATE has no rehearsal, or is before `--since` or after `--concert`, there's no list, and the exit code is 2. It's no mistake if none of the listed pieces was rehearsed that day.
+
 ## The notes, and putting the register right
 The register can't tell what you meant, so `list` counts every line as it stands, and says where to look. The notes cover the dates from `--since` to `--concert`, and change no verdict, count, reason or exit code. If a line is right, leave it, and its note stays. If it's wrong, mend it in an editor, since the writer only adds lines, and run `list` again.
 
@@ -134,19 +163,22 @@ The Python writer still keeps the register. For a rehearsal it takes the names o
     python3 legacy/register_reader.py my.register 2026-09-07
 
 ## How sure it is
-src/rulebook.stet says what a register means, in names, sections and positions, and shares no code with the program. src/ruling_book.stet says what the rulings mean. src/whole_register.stet states the rules for a whole list in their terms, and src/fairness.stet what rulings can never do. The proofs take those four as right, so read them beside NOTES.md.
+src/rulebook.stet says what a register means, in names, sections and positions, and shares no code with the program. src/ruling_book.stet says what the rulings mean. src/whole_register.stet states the rules for a whole list in their terms, src/fairness.stet what rulings can never do, and src/dress_rehearsal.stet what `--dress` can never do. The proofs take those five as right, so read them beside NOTES.md.
 
 **Proved,** starting from the parsed lines:
 - The changes are accepted exactly when each fits the roster above it, and a refusal names the first that doesn't. Each rehearsal gets the roster of the lines above it, and nobody holds two positions.
 - A singer has the marks at the positions that they held, under any of their names, in any of their sections and from before any time away. They have nobody else's.
 - Nobody is counted absent or present before they joined, while they were away, at another section's rehearsal or on an evening with the wrong number of marks.
 - A piece gets each of its evenings in the dates once, and no others. The pieces are those of `--piece`, or without it, each one that was rehearsed in the dates.
-- For each piece, the list has a row for each singer on the concert's roster. It says "yes" beside their name exactly when they reach both of the piece's limits, counting their excuses and make-ups, or have an allowance. With no rulings, their marks alone decide. The number who may sing is the number of those rows. Attending more never costs a singer their place.
+- For each piece, the list has a row for each singer on the concert's roster. It says "yes" beside their name exactly when they reach both of the piece's limits, counting their excuses and make-ups, and didn't miss its dress rehearsal, or else have an allowance. With no rulings, their marks alone decide. The number who may sing is the number of those rows. Attending more never puts a singer below the limits.
 - Whatever the rulings, nobody may sing a piece without a counted mark of present for it.
 - Each of a singer's absences is just one of missed, made up and excused, as the rules above say, and they stay in the register's order.
 - The rulings up to the concert are accepted exactly when each name is on its day's roster, and a refusal names the first that isn't.
 - A ruling about a singer follows them as their marks do. It changes nobody else's verdict, absences or limits.
 - Adding an excuse, a make-up or an allowance, anywhere in date order, never costs anyone their place.
+- A singer missed a piece's dress rehearsal exactly when, on the day of `--dress`, they have a counted mark of absent for it and none of present. They may then sing it only by an allowance. Without `--dress`, nobody missed one.
+- `--dress` never turns a no into a yes, and changes nobody's absences. It changes no verdict for a piece that wasn't rehearsed that day, for a singer who wasn't in the choir or wasn't called, or because of a rehearsal with the wrong number of marks.
+- There's no list unless the day of `--dress` is in the dates and has a rehearsal.
 - Each piece that was rehearsed in the dates is either listed or among those that are also rehearsed, and never both.
 - The notes and "Rulings not used" change no verdict, count or reason: the pieces' lists are made without them.
 - The lines worth checking are just the repeats and joins described above, each with the right name or line M, in the register's order. A join is noted as a former singer's exactly when it brings one back.
@@ -158,6 +190,6 @@ Each of the two parsers is proved to give one entry for each line that isn't bla
 
 **Checked on every run:** the old reader finds just the same rehearsal lines in the dates, and gives each the same date, sections, pieces, marks and singer in each position. It knows nothing of who a singer was on other evenings, or of rulings or eligibility, and isn't asked about changes below the last evening.
 
-**Only tested:** splitting the lines and parsing their fields, which spellings are the same, the options, the layout, the wording of reasons and headings, with the numbers and dates in a reason and the limits in a heading, which rulings are under "Rulings not used" and why, the counts after "not in the choir for" and "not called to", the "Not counted" and "Checked" paragraphs, the printing of the notes, the spelling of titles and their order without `--piece` or after "Also rehearsed", what `evening` shows, the exit codes and all of the Python. The whole output of both commands is compared with a separate model on made-up choirs, with and without `--concert`, `--since`, `--piece` and `--rulings`, and with names and titles typed in many ways. The writer is tested with a disk that fills at each byte of a line. Another test counts the bytes that a list allocates, to see that they don't grow with an evening's pieces times its roster, with or without rulings. The list itself is held in memory, and has a row for each singer and listed piece, with the date of each absence.
+**Only tested:** splitting the lines and parsing their fields, which spellings are the same, the options, the layout, the wording of reasons, headings and the line about the dress rehearsal, with the numbers and dates in a reason and the limits in a heading, which rulings are under "Rulings not used" and why, the counts after "not in the choir for" and "not called to", the "Not counted" and "Checked" paragraphs, the printing of the notes, the spelling of titles and their order without `--piece` or after "Also rehearsed", what `evening` shows, the exit codes and all of the Python. The whole output of both commands is compared with a separate model on made-up choirs, with and without `--concert`, `--since`, `--piece`, `--rulings` and `--dress`, and with names and titles typed in many ways. The writer is tested with a disk that fills at each byte of a line. Another test counts the bytes that a list allocates, to see that they don't grow with an evening's pieces times its roster, with or without rulings. The list itself is held in memory, and has a row for each singer and listed piece, with the date of each absence.
 
 The largest made-up choir has 3,000 evenings, 200 singers and 10,000 rulings, and its list takes about 5 seconds. The old reader replays every change for each evening, so twice the years take about four times as long. `--since` avoids that.

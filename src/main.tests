@@ -1112,3 +1112,26 @@ test "sitting in on another section doesn't stand for the dress rehearsal" {
 test "a dress rehearsal with no pieces bars nobody" {
   expect verdict_after_dress(["all | | A"]) == "yes"
 }
+
+test "README.md's example of a dress rehearsal" with scenarios {
+  with_tool(() => {
+    expect run_command("list autumn --dress 2026-10-05 --piece 'Ave verum'") == printed("""
+      To sing a piece: at least 2 rehearsals of it, and 75% of those called to.
+      The dress rehearsal on 2026-10-05 is compulsory for its pieces.
+
+      Ave verum: 3 of 5 may sing
+        yes  soprano  Eve Novak  attended 3 of 4; missed 2026-09-14
+        no   alto     Bea Ortiz  attended 3 of 4, missed the dress rehearsal; missed 2026-10-05
+        yes  alto     Ann Park   attended 4 of 4
+        yes  tenor    Finn Berg  attended 2 of 2; not in the choir for 2
+        no   bass     Dev Rao    attended 2 of 4, below 75%; missed 2026-09-07, 2026-10-12
+
+      Also rehearsed: Gloria
+
+      Not counted for or against anyone:
+        2026-09-28 (line 12): 4 marks for 5 singers
+
+      Checked 6 evenings against the old reader.
+      """)
+  })
+}
