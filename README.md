@@ -163,33 +163,64 @@ The Python writer still keeps the register. For a rehearsal it takes the names o
     python3 legacy/register_reader.py my.register 2026-09-07
 
 ## How sure it is
-src/rulebook.stet says what a register means, in names, sections and positions, and shares no code with the program. src/ruling_book.stet says what the rulings mean. src/whole_register.stet states the rules for a whole list in their terms, src/fairness.stet what rulings can never do, and src/dress_rehearsal.stet what `--dress` can never do. The proofs take those five as right, so read them beside NOTES.md.
+### Proved
+These start from the lines of the two files, once their fields have been read.
 
-**Proved,** starting from the parsed lines:
-- The changes are accepted exactly when each fits the roster above it, and a refusal names the first that doesn't. Each rehearsal gets the roster of the lines above it, and nobody holds two positions.
+**Marks**
+- Each rehearsal gets the roster of the lines above it, and nobody holds two positions.
 - A singer has the marks at the positions that they held, under any of their names, in any of their sections and from before any time away. They have nobody else's.
 - Nobody is counted absent or present before they joined, while they were away, at another section's rehearsal or on an evening with the wrong number of marks.
-- A piece gets each of its evenings in the dates once, and no others. The pieces are those of `--piece`, or without it, each one that was rehearsed in the dates.
-- For each piece, the list has a row for each singer on the concert's roster. It says "yes" beside their name exactly when they reach both of the piece's limits, counting their excuses and make-ups, and didn't miss its dress rehearsal, or else have an allowance. With no rulings, their marks alone decide. The number who may sing is the number of those rows. Attending more never puts a singer below the limits.
+
+**Who may sing**
+- The list has the pieces of `--piece`, or without it, each one that was rehearsed in the dates. A piece gets each of its evenings in the dates once, and no others.
+- Each piece has a row for each singer on the concert's roster, and its heading counts the rows that say "yes".
+- A row says "yes" exactly when the singer reaches both of the piece's limits and didn't miss its dress rehearsal, or else has an allowance. Excuses and make-ups count toward the limits. With no rulings, the marks alone decide.
 - Whatever the rulings, nobody may sing a piece without a counted mark of present for it.
-- Each of a singer's absences is just one of missed, made up and excused, as the rules above say, and they stay in the register's order.
-- The rulings up to the concert are accepted exactly when each name is on its day's roster, and a refusal names the first that isn't.
+- A higher count of rehearsals attended, or a lower count missed, never puts a singer below the limits.
+
+**Rulings**
+- Each of a singer's absences is just one of missed, made up and excused, as the rules above say. They stay in the register's order.
 - A ruling about a singer follows them as their marks do. It changes nobody else's verdict, absences or limits.
 - Adding an excuse, a make-up or an allowance, anywhere in date order, never costs anyone their place.
-- A singer missed a piece's dress rehearsal exactly when, on the day of `--dress`, they have a counted mark of absent for it and none of present. They may then sing it only by an allowance. Without `--dress`, nobody missed one.
-- `--dress` never turns a no into a yes, and changes nobody's absences. It changes no verdict for a piece that wasn't rehearsed that day, for a singer who wasn't in the choir or wasn't called, or because of a rehearsal with the wrong number of marks.
-- There's no list unless the day of `--dress` is in the dates and has a rehearsal.
-- Each piece that was rehearsed in the dates is either listed or among those that are also rehearsed, and never both.
-- The notes and "Rulings not used" change no verdict, count or reason: the pieces' lists are made without them.
-- The lines worth checking are just the repeats and joins described above, each with the right name or line M, in the register's order. A join is noted as a former singer's exactly when it brings one back.
-- Apart from help, nothing goes to standard output until the check below has passed. That check gives the old reader the same text, and covers every evening that's used.
 
-Each of the two parsers is proved to give one entry for each line that isn't blank or a comment, and to accept only lines that are in date order.
+**The dress rehearsal**
+- A singer missed a piece's dress rehearsal exactly when, on the day of `--dress`, they have a counted mark of absent for that piece and none of present. They may then sing it only by an allowance. Without `--dress`, nobody missed one.
+- `--dress` never turns a no into a yes, changes nobody's absences, and changes no verdict for a piece that wasn't rehearsed that day.
+- It doesn't bar a singer who wasn't in the choir or wasn't called. A rehearsal with the wrong number of marks bars nobody.
+- There's no list unless its day is in the dates and has a rehearsal.
 
-**Where the proofs stop:** they don't cover how the text is split into lines, what the parsers make of a line's fields, or the reading of the command line. They end at a row's cells, before those are laid out as a table, and at what the notes are about, before they're worded and added to the list. They don't say which spellings are the same name or title, and they assume that the code doesn't panic or run out of memory. They don't show that a good register gets a list, since a parser or the old reader could refuse it.
+**Notes**
+- The notes and "Rulings not used" change no verdict, count or reason.
+- Each piece that was rehearsed in the dates is either listed or "Also rehearsed", and never both.
+- The lines worth checking are just the repeats and joins described above, in the register's order, each with the right name or line M. A join is noted as a former singer's exactly when it brings one back.
 
-**Checked on every run:** the old reader finds just the same rehearsal lines in the dates, and gives each the same date, sections, pieces, marks and singer in each position. It knows nothing of who a singer was on other evenings, or of rulings or eligibility, and isn't asked about changes below the last evening.
+**Mistakes**
+- Only blank lines and comments are skipped in reading a file, and its lines have to be in date order.
+- The check of the register passes exactly when each change fits the roster above it. The check of the rulings passes exactly when each name is on its day's roster. Otherwise, each finds the first line that's wrong. It's only tested that the command gives these checks every line up to the concert, and then stops and names the line.
+- Apart from help, nothing goes to standard output until the old reader has agreed, as described next. It gets the same text, and is asked about every evening that's used.
 
-**Only tested:** splitting the lines and parsing their fields, which spellings are the same, the options, the layout, the wording of reasons, headings and the line about the dress rehearsal, with the numbers and dates in a reason and the limits in a heading, which rulings are under "Rulings not used" and why, the counts after "not in the choir for" and "not called to", the "Not counted" and "Checked" paragraphs, the printing of the notes, the spelling of titles and their order without `--piece` or after "Also rehearsed", what `evening` shows, the exit codes and all of the Python. The whole output of both commands is compared with a separate model on made-up choirs, with and without `--concert`, `--since`, `--piece`, `--rulings` and `--dress`, and with names and titles typed in many ways. The writer is tested with a disk that fills at each byte of a line. Another test counts the bytes that a list allocates, to see that they don't grow with an evening's pieces times its roster, with or without rulings. The list itself is held in memory, and has a row for each singer and listed piece, with the date of each absence.
+The proofs assume that the program doesn't panic or run out of memory. They don't show that a good register gets a list, since either reader could refuse it.
+
+They also take the rules as they're written in these files, so read them beside NOTES.md:
+
+| File in src/ | What it says |
+|-|-|
+| rulebook.stet | What a register means, in names, sections and positions. It shares no code with the program. |
+| ruling_book.stet | What the rulings mean. |
+| whole_register.stet | The rules for a whole list. |
+| fairness.stet | What rulings can never do. |
+| dress_rehearsal.stet | What `--dress` can never do. |
+| doubts.stet | Which lines are worth checking. |
+
+### Checked on every run
+The old reader has to find just the same rehearsal lines in the dates, and give each the same date, sections, pieces, marks and singer in each position. It knows nothing of who a singer was on other evenings, or of rulings or eligibility, and isn't asked about changes below the last evening.
+
+### Only tested
+- **What's read:** the command line, which file is read as which, splitting the text into lines and fields, what each field means, and which spellings are the same name or title.
+- **How the list is printed:** its layout and all of its wording. That includes the numbers and dates in a reason, and the way that headings, notes and the line about the dress rehearsal are written out. It also includes the spelling of titles, and their order without `--piece` or after "Also rehearsed".
+- **These parts of the list:** the counts after "not in the choir for" and "not called to", and the paragraphs "Not counted", "Rulings not used" and "Checked".
+- **The rest:** what `evening` shows, the error messages, the exit codes and all of the Python.
+
+The whole output of both commands is compared with a separate model on made-up choirs, with and without `--concert`, `--since`, `--piece`, `--rulings` and `--dress`, and with names and titles typed in many ways. The writer is tested with a disk that fills at each byte of a line. Another test counts the bytes that a list allocates, to see that they don't grow with an evening's pieces times its roster, with or without rulings. The list itself is held in memory, and has a row for each singer and listed piece, with the date of each absence.
 
 The largest made-up choir has 3,000 evenings, 200 singers and 10,000 rulings, and its list takes about 5 seconds. The old reader replays every change for each evening, so twice the years take about four times as long. `--since` avoids that.
