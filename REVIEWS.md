@@ -33,3 +33,29 @@ Each of these follows the written rules or could be what you want, but could als
 6. **Turkish capitals make another piece.** NOTES.md says that titles which differ only in case are one piece, but "Işık" and "IŞIK" are two, since case goes by Unicode's default rules. Add two evenings of "Işık" with `PP` and one of "IŞIK" with `PA`. Bea gets "yes, attended 2 of 2" for "Işık", where 2 of 3 would be a no. "IŞIK" does show as another piece. So does a title with a curly apostrophe in place of a straight one.
 7. **A last line that was cut short may still be read.** A rulings file that ends with `limits | Gloria | 2 | 7`, cut from 75, sets 7%. The heading shows it.
 8. **Saving the register from an editor while the writer runs can lose the writer's line.** When the file was replaced while the writer waited for its lock, the writer exited with 0, and the new file didn't have the line. It took a lock that was held on purpose to see this.
+
+## 2027-01-07, a second review of the same code
+**No bug was found.** This one looked where the review above didn't. That review's eight points are still open.
+
+### What was tried
+- 600 random choirs from the writer, across a new year and a leap day, with names and titles that look like the format's own words (`all`, `join`, `#1`, `--help`, `PA`). Each list was compared with others that have to match it:
+  - `--concert` and `--since`, with taking out the lines that they ignore
+  - `--piece`, with that part of the whole list
+  - the rulings, with the same file less its "Rulings not used"
+  - both files, with copies that have a byte order mark, CR LF, tabs and no last line end
+- About 199,000 titles of several characters, with stacked accents, Hangul, invisible characters and changes of case. The readers never disagreed, and the titles fell into the same pieces as by Python's case folding.
+- The program moved, reached through a link or the PATH, with no environment, with misleading Python settings, in a folder of decoy Python modules, with closed streams, and 40 at once. Each list that it could print was the same. Without main.foreign, it says what's missing.
+- A list that was interrupted, paused for 35 s, or had its register overwritten meanwhile, and lists taken while four writers ran. None was wrong, and no process was left behind. Killing the Python process on purpose gives a panic and no list.
+- Large files of other shapes: 5,000 titles, 200,000 rulings, 50,000 evenings, 5,000 singers, and 3,000 singers replaced over the years. None took over 7 s.
+- UTF-16 and zero bytes, which are refused, slips in the writer's arguments, and README.md's three printed lists, which are exact.
+
+### For the owner to decide
+None of these breaks a written rule, but each could mislead the secretary. The most serious come first. The examples use the register of Ann and Bea above.
+
+1. **A make-up that's entered twice makes up two absences, with no note.** Change the marks of the 14th and 21st to `PA`. With `2026-10-06 | makeup | Bea | Gloria`, she gets "no, attended 2 of 3". With that line twice, she gets "yes, attended 3 of 3". A repeated rehearsal is under "Worth checking". Should a repeated make-up be too?
+2. **With `--concert`, a last rehearsal whose year is mistyped vanishes.** Add two evenings of `all | Gloria | PA`, on 2026-09-28 and on 2062-10-05, meaning 2026. The writer accepts both. With `--concert 2026-10-17`, Bea gets "yes, attended 3 of 4", where 3 of 5 is a no. The only sign is "Checked 4 evenings". Should the list say how many rehearsals it ignored after the concert?
+3. **A misspelled `limits` ruling that's dated before `--since` isn't pointed out.** Such rulings do apply, and a director may well set them before the term. With `2026-08-25 | limits | Glorai | 4 | 75` and `--since 2026-09-01`, both singers get a yes with 3 rehearsals, where the right title gives both a no. There's no "Rulings not used", and the only sign is that the heading has no limits of its own.
+4. **If PIECES is left out, the writer takes the first singer for a piece.** `2026-09-28 rehearsal all Ann Bea` exits with 0, and adds `all | Ann | AP`. So the evening is lost to its real pieces, and if the secretary mends just the title, Ann is absent though she came. The sign is a piece called "Ann". Should the writer print the line that it added, or refuse a title that's a singer's name?
+5. **Someone whose last day is the concert isn't on its list.** After `2026-10-17 | leave | Bea`, `--concert 2026-10-17` gives "Gloria: 1 of 1 may sing", and doesn't mention her. README.md does say "at the end of that day". Should it also say to date such a leave the day after?
+6. **A reason names only one of the two limits.** In point 1, with no rulings, Bea has "attended 1 of 3, needs at least 2", which suggests that one make-up would do. After one, she's refused as "below 75%".
+7. **Titles that differ only by "ß" and "ss" are one piece.** An evening of "Buße" and one of "Busse" are listed together as "Buße", so Ann gets "yes, attended 2 of 2". That's right for a Swiss spelling, and wrong for two different pieces.
