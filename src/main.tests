@@ -1135,3 +1135,63 @@ test "README.md's example of a dress rehearsal" with scenarios {
       """)
   })
 }
+
+// The list is a yes for both, unless the lines that a test adds say otherwise.
+const three_glorias = """
+  2026-09-01 | join | Ann | soprano
+  2026-09-01 | join | Bea | alto
+  2026-09-07 | rehearsal | all | Gloria | PP
+  2026-09-14 | rehearsal | all | Gloria | PP
+  2026-09-21 | rehearsal | all | Gloria | PP
+  """
+
+fn expect_given_twice(answer: CommandResult, option: Str) {
+  expect answer.exit_code == 2 and answer.stdout == ""
+  expect answer.stderr.lines()[0] == "choir: {option} was given twice"
+}
+
+test "a second --dress doesn't replace the first" with scenarios {
+  register_text = """
+    {three_glorias}
+    2026-10-12 | rehearsal | all | Gloria | PA
+    2026-10-13 | rehearsal | all | Kyrie | PP
+    """
+  with_tool(() => {
+    write_file("r", register_text)
+    expect_given_twice(run_command("list r --dress 2026-10-12 --dress 2026-10-13"), "--dress")
+  })
+}
+
+test "a second --rulings doesn't replace the first" with scenarios {
+  with_tool(() => {
+    write_file("v", "")
+    answer = list_with(
+      three_glorias,
+      "2026-09-02 | limits | Gloria | 4 | 75",
+      "--piece Gloria --rulings=v",
+    )
+    expect_given_twice(answer, "--rulings")
+  })
+}
+
+// The options come from the help, so that one that's added later is tried too.
+test "only --piece can be given twice, even with the same value" with scenarios {
+  values = Map.of_pairs([("DATE", "2026-10-05"), ("TITLE", "Gloria"), ("N", "2"), ("FILE", "u")])
+  (first, second) = (each(" ", "="), each(" ", "="))
+  with_tool(() => {
+    write_file("u", "")
+    help = run_command("list --help").stdout
+    options = help.lines().filter(line => line.starts_with("  --"))
+    expect options.size >= 7
+    for line in options {
+      [option, kind, ..] = line.words().list() else panic("each option takes a value")
+      value = values.get(kind) else panic("there's a value of each kind")
+      answer = run_command("list {option}{first}{value} autumn {option}{second}{value}")
+      if option == "--piece" {
+        expect answer.stdout.count("\nGloria: 2 of 5 may sing\n") == 2
+      } else {
+        expect_given_twice(answer, option)
+      }
+    }
+  })
+}
