@@ -17,6 +17,7 @@ Should `--dress` also bar someone who has no counted mark that day? The director
 11. A ruling about me follows me as my marks do, and changes nobody else's verdict or reason.
 12. Adding an excuse, a make-up or an allowance never costs anyone their place.
 13. `--dress` never turns a no into a yes, and changes nothing in the list of a piece that wasn't rehearsed that day. Without it, nobody has missed a dress rehearsal.
+14. No option that I give is silently dropped.
 
 ## Other rules
 "In the dates" means from `--since` to `--concert`.

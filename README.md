@@ -31,11 +31,13 @@ The second of those prints:
 |-|-|
 | `--concert DATE` | List the singers on the roster at the end of that day, and ignore later lines. Without it, the whole register is used. |
 | `--since DATE` | Ignore rehearsals before that day, such as an earlier season's. |
-| `--piece TITLE` | List only this piece. It can be repeated. |
+| `--piece TITLE` | List only this piece. Repeat it for more. |
 | `--minimum N` | How many rehearsals of a piece a singer needs (2). |
 | `--percent N` | The share that they need of those they were called to (75). |
 | `--rulings FILE` | Apply the director's excuses, make-ups, allowances and limits, as described below. |
 | `--dress DATE` | Make that day's rehearsal compulsory for its pieces, as described below. |
+
+Only `--piece` can be repeated. If another option is given twice, even with the same value, there's no list, and the message names it.
 
 `evening` shows who held each position at a date's rehearsals, which helps in mending a line with the wrong number of marks.
 

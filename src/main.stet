@@ -213,7 +213,7 @@ fn report_error(exit_code: u8, message: Str) -> u8 {
 }
 
 fn main() -> u8 {
-  command = cli.read<Command>("choir") catch e { return cli.report(e) }
+  command = cli.read<Command>("choir", reject_repeats: true) catch e { return cli.report(e) }
   output = run(command) catch failure {
     return match failure {
       BadLine(bad) => report_error(1, "line {bad.line}: {bad.problem.message}")

@@ -1146,8 +1146,7 @@ const three_glorias = """
   """
 
 fn expect_given_twice(answer: CommandResult, option: Str) {
-  expect answer.exit_code == 2 and answer.stdout == ""
-  expect answer.stderr.lines()[0] == "choir: {option} was given twice"
+  expect answer == refused(2, "{option} was given twice (see --help)")
 }
 
 test "a second --dress doesn't replace the first" with scenarios {
