@@ -882,6 +882,7 @@ test "whoever missed the dress rehearsal may not sing its pieces" with scenarios
     expect run_command("list r --dress 2026-10-12") == printed("""
       To sing a piece: at least 2 rehearsals of it, and 75% of those called to.
       The dress rehearsal on 2026-10-12 is compulsory for its pieces.
+      That day has no counted rehearsal of: Kyrie
 
       Gloria: 1 of 4 may sing
         yes  soprano  Ann  attended 4 of 4
@@ -1036,6 +1037,7 @@ test "the dress rehearsal needn't have any of the listed pieces" with scenarios 
     expect run_command("list r --dress 2026-10-12 --piece Kyrie") == printed("""
       To sing a piece: at least 2 rehearsals of it, and 75% of those called to.
       The dress rehearsal on 2026-10-12 is compulsory for its pieces.
+      That day has no counted rehearsal of: Kyrie
 
       Kyrie: 2 of 4 may sing
         yes  soprano  Ann  attended 2 of 2
@@ -1193,4 +1195,80 @@ test "only --piece can be given twice, even with the same value" with scenarios 
       }
     }
   })
+}
+
+test "a dress rehearsal with the wrong number of marks is no counted rehearsal" with scenarios {
+  with_tool(() => {
+    write_file("r", "{three_glorias}\n2026-10-12 | rehearsal | all | Gloria | PAP")
+    expect run_command("list r --dress 2026-10-12") == printed("""
+      To sing a piece: at least 2 rehearsals of it, and 75% of those called to.
+      The dress rehearsal on 2026-10-12 is compulsory for its pieces.
+      That day has no counted rehearsal of: Gloria
+
+      Gloria: 2 of 2 may sing
+        yes  soprano  Ann  attended 3 of 3
+        yes  alto     Bea  attended 3 of 3
+
+      Not counted for or against anyone:
+        2026-10-12 (line 6): 3 marks for 2 singers
+
+      Checked 4 evenings against the old reader.
+      """)
+  })
+}
+
+test "the listed pieces that the dress rehearsal lacks are named as their headings are"
+    with scenarios {
+  register_text = """
+    2026-09-01 | join | Ann | soprano
+    2026-09-01 | join | Bea | alto
+    2026-09-07 | rehearsal | all | Gloria; Kyrie; Sanctus; Credo | PP
+    2026-09-14 | rehearsal | all | Gloria; Kyrie; Sanctus; Credo | PP
+    2026-09-21 | rehearsal | all | Gloria; Kyrie; Sanctus; Credo | PP
+    2026-10-12 | rehearsal | all | Glorai; KYRIE | PA
+    """
+  with_tool(() => {
+    write_file("r", register_text)
+    expect run_command("list r --dress 2026-10-12 --piece sanctus --piece Kyrie --piece gloria")
+      == printed("""
+        To sing a piece: at least 2 rehearsals of it, and 75% of those called to.
+        The dress rehearsal on 2026-10-12 is compulsory for its pieces.
+        That day has no counted rehearsal of: Sanctus; Gloria
+
+        Sanctus: 2 of 2 may sing
+          yes  soprano  Ann  attended 3 of 3
+          yes  alto     Bea  attended 3 of 3
+
+        Kyrie: 1 of 2 may sing
+          yes  soprano  Ann  attended 4 of 4
+          no   alto     Bea  attended 3 of 4, missed the dress rehearsal; missed 2026-10-12
+
+        Gloria: 2 of 2 may sing
+          yes  soprano  Ann  attended 3 of 3
+          yes  alto     Bea  attended 3 of 3
+
+        Also rehearsed: Credo; Glorai
+
+        Checked 4 evenings against the old reader.
+        """)
+  })
+}
+
+// Returns the line below the one about the dress rehearsal, if these are that day's rehearsals.
+fn line_below_dress(rehearsals: [Str], pieces: [Text] = []) -> Text {
+  text = three_glorias + rehearsals.map(fields => "\n2026-10-12 | rehearsal | {fields}").join("")
+  dress = Date.parse("2026-10-12") else panic("that's a date")
+  list_concert(text, Concert { date: none, since: none, pieces, dress }).lines()[2]
+}
+
+test "a piece that the dress rehearsal lacks is named once, and is safe to show" {
+  lacks = "That day has no counted rehearsal of:"
+  expect line_below_dress(["all | | PA"], ["gloria", "GLORIA"]) == "{lacks} Gloria"
+  expect line_below_dress(["all | B\u{1b}[2J | P"]) == "{lacks} Gloria; B\u{fffd}[2J"
+}
+
+test "one counted rehearsal on the dress day is enough, even if it's one section's" {
+  counted = "{each("all", "soprano", "bass")} | GLORIA | PA"
+  expect line_below_dress([counted]) == ""
+  expect line_below_dress(["all | Gloria | P", counted, "all | Gloria | PPP"]) == ""
 }
