@@ -211,11 +211,15 @@ class Choir:
 
         needed = plural(request.minimum, "rehearsal")
         lines = [f"To sing a piece: at least {needed} of it, and {request.percent}% of those called to."]
+        listed = [title.lower() for title in request.titles] or spelling
         if dress:
             lines.append(f"The dress rehearsal on {dress} is compulsory for its pieces.")
+            that_day = {title.lower() for e in evenings if e.date == dress and not e.miscount for title in e.titles}
+            if lacking := [spelling[piece] for piece in dict.fromkeys(listed) if piece not in that_day]:
+                lines.append(f"That day has no counted rehearsal of: {'; '.join(lacking)}")
         rulings = self.director.rulings if request.has_rulings else []
         limits = {ruling.title.lower(): ruling.pair for ruling in rulings if ruling.kind == "limits"}
-        for piece in [title.lower() for title in request.titles] or spelling:
+        for piece in listed:
             minimum, percent = limits.get(piece, (request.minimum, request.percent))
             own = request._replace(minimum=minimum, percent=percent)
             rows = [self.row(person, piece, counted[piece], own) for person in self.members()]
