@@ -1,7 +1,7 @@
 # Notes
 
 ## Open questions
-Should `--dress` also bar someone who has no counted mark that day? The director's rule is that a singer who "wasn't there" gets a no. But rules 3, 4 and 5 forbid counting an absence against someone who wasn't in the choir then, whose section wasn't called, or whose evening has the wrong number of marks. Those rules are kept, so such a singer's other rehearsals decide. To bar them, the owner would have to change those rules.
+None.
 
 ## Rules that must always hold
 1. A mark goes to the singer who held its position that evening.
@@ -11,13 +11,14 @@ Should `--dress` also bar someone who has no counted mark that day? The director
 5. An evening with the wrong number of marks counts neither for nor against anyone.
 6. I may sing a piece exactly when I've rehearsed it enough, counting my excuses and make-ups, and didn't miss its dress rehearsal, or else when the director allows it. Whatever the rulings, I never may without a counted mark of present for it.
 7. The secretary never gets a list that rests on an evening which the old reader reads differently, or that leaves out one which it finds in the dates.
-8. The notes, "Also rehearsed", "Worth checking" and "Rulings not used", change no verdict, count or reason.
+8. The notes, "That day has no counted rehearsal of", "Also rehearsed", "Worth checking" and "Rulings not used", change no verdict, count or reason.
 9. Every piece that was rehearsed in the dates is either listed or named as also rehearsed, and never both.
 10. Memory doesn't grow with the number of pieces on an evening times the size of its roster.
 11. A ruling about me follows me as my marks do, and changes nobody else's verdict or reason.
 12. Adding an excuse, a make-up or an allowance never costs anyone their place.
 13. `--dress` never turns a no into a yes, and changes nothing in the list of a piece that wasn't rehearsed that day. Without it, nobody has missed a dress rehearsal.
 14. No option that I give is silently dropped.
+15. With `--dress`, each listed piece either has a counted rehearsal that day or is named as having none, and never both.
 
 ## Other rules
 "In the dates" means from `--since` to `--concert`.

@@ -128,7 +128,13 @@ With `--dress DATE`, a singer who missed that day's rehearsal of a piece may not
 
 Bea reaches both limits, but wasn't there that day. An allowance would let her off, and her reason would then have `, missed the dress rehearsal, but allowed`. An excuse, a make-up or a `limits` ruling wouldn't.
 
-**Only a counted mark of absent bars anyone.** As on any evening, nobody is absent if they weren't in the choir or their section wasn't called. A rehearsal with the wrong number of marks counts neither for nor against anyone, so if the dress rehearsal is under "Not counted", mend its line and run `list` again.
+**Only a counted mark of absent bars anyone.** As on any evening, nobody is absent if they weren't in the choir or their section wasn't called. A rehearsal with the wrong number of marks counts neither for nor against anyone.
+
+So the dress rehearsal bars nobody from a piece that has no counted rehearsal that day. Any such pieces in the list are named directly under the line about the dress rehearsal, once each, in the order and spelling of their headings:
+
+    That day has no counted rehearsal of: Sanctus; Gloria
+
+If one of them was rehearsed, look for a line with the wrong number of marks, a misspelled title or no pieces. Mend it, and run `list` again. One section's rehearsal of a piece is a counted rehearsal, so that piece isn't named.
 
 If DATE has no rehearsal, or is before `--since` or after `--concert`, there's no list, and the exit code is 2. It's no mistake if none of the listed pieces was rehearsed that day.
 

@@ -232,3 +232,18 @@ pub spec fn accounts_for_each_piece(evenings: [Evening], listed: [Piece], also: 
         and not any piece in listed { unicode.name_key(piece.title) == key })
   }
 }
+
+// Returns the titles of the pieces that have no counted rehearsal on the day, in order. A piece
+// that's listed twice is named once.
+pub fn lacking_on(day: Date, listed: [Piece]) -> List<Text> {
+  var titles = List<Text>(), named = Set<Text>()
+  for piece in listed {
+    if piece.evenings.any(evening => evening.date == day and not evening.is_miscounted()) {
+      continue
+    }
+
+    if named.add(piece.title) { titles.push(piece.title) }
+  }
+
+  titles
+}

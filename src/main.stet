@@ -11,7 +11,7 @@ import ./history { BadChange, Evening, History }
 import ./identity
 import ./period { Period }
 import ./register { BadLine, Entry }
-import ./report
+import ./report { Notes }
 import ./rulings { BadRuling, Ruling }
 import ./spelling
 import ./terms { Terms }
@@ -89,17 +89,17 @@ fn list_concert(text: Str, concert: Concert, rulings_text: Str = "") -> Text {
       }
   }
 
-  claim before report.concert_list(counted, listed, _, _, _, _, _) {
+  claim before report.concert_list(counted, listed, _, _, _) {
     any eligibility.programme(source, _) returned found { source == counted and found == listed }
   }
 
   // Rule 9. Each piece of those evenings is listed or named as also rehearsed, and never both.
-  claim before report.concert_list(counted, listed, _, _, also, _, _) {
-    eligibility.accounts_for_each_piece(counted, listed, also)
+  claim before report.concert_list(counted, listed, _, _, noted) {
+    eligibility.accounts_for_each_piece(counted, listed, noted.left_out)
   }
 
   // There's no list for a dress rehearsal that isn't among those evenings.
-  claim before report.concert_list(counted, _, _, _, _, _, _) {
+  claim before report.concert_list(counted, _, _, _, _) {
     if concert.dress is some(day) {
       concert.period().has(day) and any evening in counted { evening.date == day }
     }
@@ -112,13 +112,13 @@ fn list_concert(text: Str, concert: Concert, rulings_text: Str = "") -> Text {
       and lines == up_to(parsed, concert.date)
   }
 
-  claim before report.concert_list(counted, _, _, _, _, noted, _) {
-    any doubts.find(_, _, source) returned found { source == counted and found == noted }
+  claim before report.concert_list(counted, _, _, _, noted) {
+    any doubts.find(_, _, source) returned found { source == counted and found == noted.doubts }
   }
 
   // It's for the roster of the concert's day, with the limits and the dress rehearsal that were
   // asked for, and each verdict is the one that the register's lines and the rulings give.
-  claim before report.concert_list(_, pieces, singers, terms, _, _, _) {
+  claim before report.concert_list(_, pieces, singers, terms, _) {
     terms.usual.minimum == concert.minimum
       and terms.usual.percent == concert.percent
       and terms.dress == concert.dress
@@ -135,7 +135,7 @@ fn list_concert(text: Str, concert: Concert, rulings_text: Str = "") -> Text {
   }
 
   claim if succeeds {
-    any report.concert_list(_, _, _, _, _, _, _) returned list { result == list }
+    any report.concert_list(_, _, _, _, _) returned list { result == list }
   }
 
   var entries = register.parse(text)
@@ -157,10 +157,14 @@ fn list_concert(text: Str, concert: Concert, rulings_text: Str = "") -> Text {
   proof whole_register.list_is_true(
     entries, history, written, resolved, period, pieces, singers, terms,
   )
-  left_out = eligibility.left_out(evenings, pieces)
-  notes = doubts.find(entries, period, evenings)
-  not_used = unused.find(resolved, period, evenings)
-  report.concert_list(evenings, pieces, singers, terms, left_out, notes, not_used)
+  notes = Notes {
+    not_at_dress: if concert.dress is some(day) { eligibility.lacking_on(day, pieces) } else { [] },
+    left_out: eligibility.left_out(evenings, pieces),
+    doubts: doubts.find(entries, period, evenings),
+    not_used: unused.find(resolved, period, evenings),
+  }
+
+  report.concert_list(evenings, pieces, singers, terms, notes)
 }
 
 fn show_evening(text: Str, date: Date) -> Text {

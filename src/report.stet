@@ -12,6 +12,14 @@ import ./roster { Singer }
 import ./terms { Terms }
 import ./unused { Lack, Unused }
 
+// What a list points out. None of it changes a verdict, a count or a reason (rule 8).
+pub data Notes {
+  not_at_dress: List<Text>,
+  left_out: List<Text>,
+  doubts: List<Note>,
+  not_used: List<Unused>,
+}
+
 fn indented_table(rows: [List<Text>], alignments: [unicode.Align]) -> Text {
   unicode.format_table(rows, alignments).lines().map(line => "  {line}\n").join("")
 }
@@ -120,11 +128,15 @@ fn piece_list(piece: Piece, singers: [Singer], terms: Terms) -> Text {
     + indented_table(rows, [])
 }
 
-fn introduction(rule: Rule, dress: Date?) -> Text {
+fn title_list(titles: [Text]) -> Text { printf.replace_control_chars(titles.join("; ")) }
+
+fn introduction(rule: Rule, dress: Date?, not_at_dress: [Text]) -> Text {
   needed = rule.minimum.with_noun("rehearsal")
   limits = "To sing a piece: at least {needed} of it, and {rule.percent}% of those called to.\n"
   day = dress else return limits
-  "{limits}The dress rehearsal on {day} is compulsory for its pieces.\n"
+  text = "{limits}The dress rehearsal on {day} is compulsory for its pieces.\n"
+  if not_at_dress.is_empty() { return text }
+  "{text}That day has no counted rehearsal of: {title_list(not_at_dress)}\n"
 }
 
 fn line_row(date: Date, line: Int, remark: Str) -> Text {
@@ -135,7 +147,7 @@ fn line_row(date: Date, line: Int, remark: Str) -> Text {
 // say.
 fn also_rehearsed(titles: [Text]) -> Text {
   if titles.is_empty() { return "" }
-  "Also rehearsed: {printf.replace_control_chars(titles.join("; "))}\n\n"
+  "Also rehearsed: {title_list(titles)}\n\n"
 }
 
 fn not_counted(evenings: [Evening]) -> Text {
@@ -174,12 +186,12 @@ fn rulings_not_used(not_used: [Unused]) -> Text {
   "Rulings not used:\n{lines.join("")}\n"
 }
 
-fn footnotes(evenings: [Evening], left_out: [Text], notes: [Note], not_used: [Unused]) -> Text {
+fn footnotes(evenings: [Evening], notes: Notes) -> Text {
   checked = "Checked {evenings.size.with_noun("evening")} against the old reader.\n"
-  also_rehearsed(left_out)
+  also_rehearsed(notes.left_out)
     + not_counted(evenings)
-    + worth_checking(notes)
-    + rulings_not_used(not_used)
+    + worth_checking(notes.doubts)
+    + rulings_not_used(notes.not_used)
     + checked
 }
 
@@ -189,21 +201,19 @@ pub fn concert_list(
   pieces: [Piece],
   singers: [Singer],
   terms: Terms,
-  left_out: [Text],
-  notes: [Note],
-  not_used: [Unused],
+  notes: Notes,
 ) -> Text {
   // Each piece's list is there in turn, for these singers and these terms, with nothing between.
-  // The notes only follow them (rule 8).
+  // The notes only come above and below them (rule 8).
   spec lists = pieces.map(piece => piece_list(piece, singers, terms))
   claim result
-    == introduction(terms.usual, terms.dress)
+    == introduction(terms.usual, terms.dress, notes.not_at_dress)
       + "\n"
       + lists.join("\n")
       + "\n"
-      + footnotes(evenings, left_out, notes, not_used)
+      + footnotes(evenings, notes)
 
   body = pieces.map(piece => piece_list(piece, singers, terms)).join("\n")
-  top = introduction(terms.usual, terms.dress)
-  "{top}\n{body}\n{footnotes(evenings, left_out, notes, not_used)}"
+  top = introduction(terms.usual, terms.dress, notes.not_at_dress)
+  "{top}\n{body}\n{footnotes(evenings, notes)}"
 }
