@@ -922,6 +922,9 @@ test "an excuse, a make-up or lower limits let nobody off the dress rehearsal" w
 
         Also rehearsed: Kyrie
 
+        Worth checking:
+          2026-10-13 (rulings line 3): may repeat rulings line 2, and both count
+
         Checked 4 evenings against the old reader.
         """)
   })
@@ -1271,4 +1274,54 @@ test "one counted rehearsal on the dress day is enough, even if it's one section
   counted = "{each("all", "soprano", "bass")} | GLORIA | PA"
   expect line_below_dress([counted]) == ""
   expect line_below_dress(["all | Gloria | P", counted, "all | Gloria | PPP"]) == ""
+}
+
+test "a make-up that may repeat one above it is pointed out, and both count" with scenarios {
+  register_text = """
+    2026-09-01 | join | Ann | soprano
+    2026-09-01 | join | Bea | alto
+    2026-09-07 | rehearsal | all | Gloria | PP
+    2026-09-14 | rehearsal | all | Gloria | PA
+    2026-09-21 | rehearsal | all | Gloria | PA
+    """
+  with_tool(() => {
+    expect list_with(register_text, "2026-10-06 | makeup | Bea | Gloria\n".repeat(2)) == printed("""
+      To sing a piece: at least 2 rehearsals of it, and 75% of those called to.
+
+      Gloria: 2 of 2 may sing
+        yes  soprano  Ann  attended 3 of 3
+        yes  alto     Bea  attended 3 of 3; made up 2026-09-14, 2026-09-21
+
+      Worth checking:
+        2026-10-06 (rulings line 2): may repeat rulings line 1, and both count
+
+      Checked 3 evenings against the old reader.
+      """)
+  })
+}
+
+test "a repeated make-up is pointed out after its singer has left, and only if it's used"
+    with scenarios {
+  register_text = """
+    {three_glorias}
+    2026-09-28 | rehearsal | all | Gloria | PA
+    2026-10-05 | rehearsal | all | Gloria | PA
+    2026-10-07 | leave | Bea
+    """
+  with_tool(() => {
+    expect list_with(register_text, "2026-10-06 | makeup | Bea | Gloria\n".repeat(3)) == printed("""
+      To sing a piece: at least 2 rehearsals of it, and 75% of those called to.
+
+      Gloria: 1 of 1 may sing
+        yes  soprano  Ann  attended 5 of 5
+
+      Worth checking:
+        2026-10-06 (rulings line 2): may repeat rulings line 1, and both count
+
+      Rulings not used:
+        2026-10-06 (line 3): no absence to make up
+
+      Checked 5 evenings against the old reader.
+      """)
+  })
 }
