@@ -13,6 +13,7 @@ import unicodedata
 from collections import Counter, defaultdict, namedtuple
 from concurrent.futures import ThreadPoolExecutor
 from fractions import Fraction
+from itertools import takewhile
 from pathlib import Path
 
 sys.dont_write_bytecode = True
@@ -54,13 +55,19 @@ class Director:
             if members or kind == "limits":
                 self.rule(date, kind, None if kind == "limits" else rng.choice(members))
 
-    def rule(self, date, kind, person):
-        rng, title, pair = self.rng, None, ()
+        # Some of the day's rulings are entered again, or nearly so.
+        today = list(takewhile(lambda ruling: ruling.date == date, reversed(self.rulings)))
+        for again in rng.choices(today, k=rng.choice([0, 0, 1, 3])) if today else []:
+            person = again.person and rng.choice([again.person] * 3 + [rng.choice(members)])
+            self.rule(date, again.kind, person, rng.choice([again.title] * 3 + [None]))
+
+    def rule(self, date, kind, person, title=None):
+        rng, pair = self.rng, ()
         if kind == "excuse":
             first = date + datetime.timedelta(rng.randint(-20, 10))
             pair = first, first + datetime.timedelta(rng.choice([0, 1, 5, 20]))
         else:
-            title = respell(rng, rng.choice(self.pieces * 3 + ["Never sung"]))
+            title = respell(rng, title or rng.choice(self.pieces * 3 + ["Never sung"]))
         if kind == "limits":
             pair = rng.randint(1, 4), rng.choice([0, 50, 67, 100])
         typed = [retype(rng, text) for text in [person and person.name, title] if text]
@@ -232,8 +239,9 @@ class Choir:
         if spoiled := [f"{e.date} (line {e.line}): {e.miscount}" for e in evenings if e.miscount]:
             lines += ["", "Not counted for or against anyone:", *spoiled]
         joins = [(line, date, text) for line, date, text in self.join_notes if is_since(date, request)]
-        if notes := sorted([*repeats(evenings), *joins]):
-            lines += ["", "Worth checking:", *[f"{date} (line {line}): {text}" for line, date, text in notes]]
+        notes = [f"{date} (line {line}): {text}" for line, date, text in sorted([*repeats(evenings), *joins])]
+        if notes := [*notes, *repeated_makeups(rulings, request)]:
+            lines += ["", "Worth checking:", *notes]
         lacks = [(r, lack(r, spelling, request)) for r in rulings if is_since(r.date, request)]
         if not_used := [f"{r.date} (line {r.line}): {text}" for r, text in lacks if text]:
             lines += ["", "Rulings not used:", *not_used]
@@ -290,6 +298,20 @@ def repeats(evenings):
     for at, evening in enumerate(counted):
         if lines := [above.line for above in counted[:at] if overlap(above, evening)]:
             yield evening.line, evening.date, f"may repeat line {lines[0]}, and both count"
+
+
+def repeated_makeups(rulings, request):
+    for makeup in rulings:
+        if makeup.kind == "makeup" and is_since(makeup.date, request):
+            person, piece = makeup.person, makeup.title.lower()
+            first = next(r for r in grants(person, "makeup", piece, request) if r.date == makeup.date)
+            if first != makeup and takes_an_absence(makeup, request):
+                yield f"{makeup.date} (rulings line {makeup.line}): may repeat rulings line {first.line}, and both count"
+
+
+def takes_an_absence(makeup, request):
+    person, piece = makeup.person, makeup.title.lower()
+    return dates_of(person, piece, "present", request) and makeup not in settle(person, piece, request)[3]
 
 
 def overlap(a, b):
