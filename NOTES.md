@@ -45,6 +45,7 @@ None.
 - When the writer reports an error, such as a full disk, it has added nothing, so it's safe to try again. After a power cut, look at the last line, since a part of one can't be told from a whole one.
 - A ruling's NAME is whoever has that name on the roster at the end of its date. So it can't name someone who left that day, or use a name that was given up that day.
 - An excuse covers every absence on its days, before or after its date. A make-up takes one absence from one piece, on or before its date: the earliest that isn't excused, or else the earliest that is. Make-ups apply in the file's order, after all excuses.
+- A make-up that's entered twice counts twice, since the singer may have done two.
 - Two rehearsals that were missed on one day are two absences. One excuse covers both, but each needs its own make-up.
 - Missing an evening that has no pieces is no absence, so there's nothing in it to excuse.
 - Make-ups and allowances need a counted mark of present for the piece in the dates, which may be later than the ruling.

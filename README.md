@@ -151,7 +151,11 @@ The register can't tell what you meant, so `list` counts every line as it stands
 
 Correcting a name in those ways moves nobody, so the marks stay as they are.
 
-A slip of another kind gets no note. A returning singer whose name is misspelled, as "Anne Lee" for "Ann Lee", starts again with no marks, and nothing says so. Nor is there a note for a wrong mark, or for an evening that's entered again under another date.
+After the register's rows come those of the rulings, in their order:
+
+- **`may repeat rulings line M, and both count`.** This make-up took an absence, and has the date, singer and piece of line M, which is the first such make-up. If the singer did only one, delete this line or put `#` before it. A repeat that took no absence is only under "Rulings not used".
+
+A slip of another kind gets no note. A returning singer whose name is misspelled, as "Anne Lee" for "Ann Lee", starts again with no marks, and nothing says so. Nor is there a note for a wrong mark, or for an evening or a make-up that's entered again under another date.
 
 ## The register
 It's UTF-8 text, in date order, and its lines end with LF or CR LF. Blank lines and those that begin with `#` are skipped.
@@ -200,7 +204,7 @@ These start from the lines of the two files, once their fields have been read.
 **Notes**
 - The notes and "Rulings not used" change no verdict, count or reason.
 - Each piece that was rehearsed in the dates is either listed or "Also rehearsed", and never both.
-- The lines worth checking are just the repeats and joins described above, in the register's order, each with the right name or line M. A join is noted as a former singer's exactly when it brings one back.
+- The register's lines worth checking are just the repeats and joins described above, in the register's order, each with the right name or line M. A join is noted as a former singer's exactly when it brings one back.
 
 **Mistakes**
 - Only blank lines and comments are skipped in reading a file, and its lines have to be in date order.
@@ -218,7 +222,7 @@ They also take the rules as they're written in these files, so read them beside 
 | whole_register.stet | The rules for a whole list. |
 | fairness.stet | What rulings can never do. |
 | dress_rehearsal.stet | What `--dress` can never do. |
-| doubts.stet | Which lines are worth checking. |
+| doubts.stet | Which of the register's lines are worth checking. |
 
 ### Checked on every run
 The old reader has to find just the same rehearsal lines in the dates, and give each the same date, sections, pieces, marks and singer in each position. It knows nothing of who a singer was on other evenings, or of rulings or eligibility, and isn't asked about changes below the last evening.
@@ -226,7 +230,7 @@ The old reader has to find just the same rehearsal lines in the dates, and give 
 ### Only tested
 - **What's read:** the command line, which file is read as which, splitting the text into lines and fields, what each field means, and which spellings are the same name or title.
 - **How the list is printed:** its layout and all of its wording. That includes the numbers and dates in a reason, and the way that headings, notes and the line about the dress rehearsal are written out. It also includes the spelling of titles, and their order without `--piece` or after "Also rehearsed".
-- **These parts of the list:** the counts after "not in the choir for" and "not called to", and the paragraphs "Not counted", "Rulings not used" and "Checked".
+- **These parts of the list:** the counts after "not in the choir for" and "not called to", which make-ups are worth checking, and the paragraphs "Not counted", "Rulings not used" and "Checked".
 - **The rest:** what `evening` shows, the error messages, the exit codes and all of the Python.
 
 The whole output of both commands is compared with a separate model on made-up choirs, with and without `--concert`, `--since`, `--piece`, `--rulings` and `--dress`, and with names and titles typed in many ways. The writer is tested with a disk that fills at each byte of a line. Another test counts the bytes that a list allocates, to see that they don't grow with an evening's pieces times its roster, with or without rulings. The list itself is held in memory, and has a row for each singer and listed piece, with the date of each absence.

@@ -6,6 +6,9 @@ import ./eligibility
 import ./history { Evening }
 import ./period { Period }
 import ./register { Entry, Section }
+import ./roster { SingerId }
+import ./rulings { Ruling }
+import ./unused { Unused }
 
 pub type Doubt =
   | may_repeat(line: Int)
@@ -238,4 +241,31 @@ pub fn find(entries: [Entry], period: Period, evenings: [Evening]) -> List<Note>
   claim every at in 1..result.size { result[at - 1].line <= result[at].line }
 
   (repeats(evenings) + doubtful_joins(entries, period)).sorted_by(note => note.line)
+}
+
+// The make-up at `line` of the rulings has the date, singer and piece of the one at `first_line`.
+pub data RepeatedMakeup { line: Int, date: Date, first_line: Int }
+
+// Returns the repeats that take an absence, in the rulings' order. Those are the ones in the period
+// that aren't among `not_used`.
+pub fn repeated_makeups(
+  resolved: [Ruling<SingerId>],
+  period: Period,
+  not_used: [Unused],
+) -> List<RepeatedMakeup> {
+  unused_lines = Set.of(not_used.map(ruling => ruling.line))
+  var found = List<RepeatedMakeup>(), first_lines = Map<(Date, SingerId, Text), Int>()
+  for ruling in resolved {
+    :favour(id, :makeup(title)) = ruling.decision else continue
+    key = (ruling.date, id, unicode.name_key(title))
+    if first_lines.get(key) is some(first_line) {
+      if period.has(ruling.date) and not unused_lines.has(ruling.line) {
+        found.push(RepeatedMakeup { line: ruling.line, date: ruling.date, first_line })
+      }
+    } else {
+      first_lines[key] = ruling.line
+    }
+  }
+
+  found
 }

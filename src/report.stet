@@ -4,7 +4,7 @@ import printf
 import time { Date }
 import unicode
 import ./absences { Absence, Status }
-import ./doubts { Doubt, Note }
+import ./doubts { Doubt, Note, RepeatedMakeup }
 import ./eligibility { Piece, Rule, Standing }
 import ./history { Evening }
 import ./register { Section }
@@ -17,6 +17,7 @@ pub data Notes {
   not_at_dress: List<Text>,
   left_out: List<Text>,
   doubts: List<Note>,
+  repeated_makeups: List<RepeatedMakeup>,
   not_used: List<Unused>,
 }
 
@@ -165,9 +166,15 @@ fn wording(doubt: Doubt) -> Text {
   }
 }
 
-fn worth_checking(notes: [Note]) -> Text {
-  if notes.is_empty() { return "" }
-  lines = notes.map(note => line_row(note.date, note.line, wording(note.doubt)))
+fn makeup_row(repeat: RepeatedMakeup) -> Text {
+  remark = "may repeat rulings line {repeat.first_line}, and both count"
+  "  {repeat.date} (rulings line {repeat.line}): {remark}\n"
+}
+
+fn worth_checking(notes: [Note], makeups: [RepeatedMakeup]) -> Text {
+  lines =
+    notes.map(note => line_row(note.date, note.line, wording(note.doubt))) + makeups.map(makeup_row)
+  if lines.is_empty() { return "" }
   "Worth checking:\n{lines.join("")}\n"
 }
 
@@ -190,7 +197,7 @@ fn footnotes(evenings: [Evening], notes: Notes) -> Text {
   checked = "Checked {evenings.size.with_noun("evening")} against the old reader.\n"
   also_rehearsed(notes.left_out)
     + not_counted(evenings)
-    + worth_checking(notes.doubts)
+    + worth_checking(notes.doubts, notes.repeated_makeups)
     + rulings_not_used(notes.not_used)
     + checked
 }
