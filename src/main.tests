@@ -61,6 +61,9 @@ test "the options choose the dates, the pieces and how much is enough" with scen
 
       Also rehearsed: Ave verum
 
+      Ignored after the concert:
+        2026-09-25 (line 10) and below
+
       Checked 2 evenings against the old reader.
       """)
   })
@@ -333,6 +336,9 @@ test "the notes keep to the dates, and a repeat is pointed out whatever --piece 
         Worth checking:
           2026-09-21 (line 7): may repeat line 6, and both count
 
+        Ignored after the concert:
+          2026-10-05 (line 9) and below
+
         Checked 6 evenings against the old reader.
         """)
   })
@@ -428,6 +434,9 @@ test "only a join in the dates gets a note, though the name was used before them
 
       Worth checking:
         2026-09-01 (line 8): CY is taken for a newcomer, though that name was used before
+
+      Ignored after the concert:
+        2026-10-01 (line 11) and below
 
       Checked 1 evening against the old reader.
       """)
@@ -798,6 +807,10 @@ test "rulings keep to the dates, and are pointed out whatever --piece says" with
         Rulings not used:
           2026-09-14 (line 6): no absence to make up
           2026-09-30 (line 8): no rehearsal of Sanctus
+
+        Ignored after the concert:
+          2026-10-05 (line 9) and below
+          2026-10-01 (rulings line 9) and below
 
         Checked 3 evenings against the old reader.
         """)
@@ -1324,4 +1337,89 @@ test "a repeated make-up is pointed out after its singer has left, and only if i
       Checked 5 evenings against the old reader.
       """)
   })
+}
+
+test "a rehearsal whose year is mistyped stays ignored, but doesn't vanish" with scenarios {
+  register_text = """
+    {three_glorias}
+    2026-09-28 | rehearsal | all | Gloria | PA
+    2062-10-05 | rehearsal | all | Gloria | PA
+    """
+  with_tool(() => {
+    write_file("r", register_text)
+    expect run_command("list r --concert 2026-10-17") == printed("""
+      To sing a piece: at least 2 rehearsals of it, and 75% of those called to.
+
+      Gloria: 2 of 2 may sing
+        yes  soprano  Ann  attended 4 of 4
+        yes  alto     Bea  attended 3 of 4; missed 2026-09-28
+
+      Ignored after the concert:
+        2062-10-05 (line 7) and below
+
+      Checked 4 evenings against the old reader.
+      """)
+  })
+}
+
+test "the notes on both files come in order, whatever --piece says" with scenarios {
+  register_text = """
+    2026-09-01 | join | Ann | soprano
+    2026-09-01 | join | Bea | alto
+    2026-09-07 | rehearsal | all | Gloria; Kyrie | PP
+    2026-09-14 | rehearsal | all | Gloria; Kyrie | AA
+    2026-09-21 | rehearsal | all | Gloria | PA
+    2026-09-28 | rehearsal | all | Gloria; Kyrie | PA
+    2026-10-17 | rehearsal | all | Kyrie | PP
+    2026-10-17 | rehearsal | all | Kyrie | PP
+    # After the concert.
+    2026-10-18 | leave | Bea
+    2026-10-19 | rehearsal | all | Kyrie | P
+    """
+  rulings_text = """
+    2026-10-06 | makeup | Bea | Gloria
+    2026-10-06 | makeup | Ann | Gloria
+    2026-10-06 | makeup | Bea | Kyrie
+    2026-10-06 | makeup | Bea | GLORIA
+    2026-10-06 | makeup | Bea | Gloria
+    2026-10-06 | makeup | Ann | Gloria
+    2026-10-07 | makeup | Bea | Kyrie
+    2062-10-08 | allow | Ann | Kyrie
+    """
+  with_tool(() => {
+    expect list_with(register_text, rulings_text, "--piece Kyrie --concert 2026-10-17")
+      == printed("""
+        To sing a piece: at least 2 rehearsals of it, and 75% of those called to.
+
+        Kyrie: 2 of 2 may sing
+          yes  soprano  Ann  attended 4 of 5; missed 2026-09-14
+          yes  alto     Bea  attended 5 of 5; made up 2026-09-14, 2026-09-28
+
+        Also rehearsed: Gloria
+
+        Worth checking:
+          2026-10-17 (line 8): may repeat line 7, and both count
+          2026-10-06 (rulings line 4): may repeat rulings line 1, and both count
+          2026-10-06 (rulings line 5): may repeat rulings line 1, and both count
+
+        Rulings not used:
+          2026-10-06 (line 6): no absence to make up
+
+        Ignored after the concert:
+          2026-10-18 (line 10) and below
+          2062-10-08 (rulings line 8) and below
+
+        Checked 6 evenings against the old reader.
+        """)
+  })
+}
+
+test "a file that has only comments and blank lines after the concert has no row" {
+  date = Date.parse("2026-09-21") else panic("that's a date")
+  concert = Concert { date, since: none, pieces: [] }
+  text = "{three_glorias}\n\n# 2026-09-28 | leave | Ann\n"
+  limits = "2026-09-21 | limits | Gloria | 1 | 0\n\n# Later\n"
+  expect not list_concert(text, concert, limits).contains("Ignored")
+  expect list_concert(text, concert, "{limits}9999-12-31 | limits | Gloria | 9 | 0")
+    .contains("\n\nIgnored after the concert:\n  9999-12-31 (rulings line 4) and below\n\nChecked")
 }
