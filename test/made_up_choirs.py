@@ -353,6 +353,16 @@ def list_arguments(rng, request):
     return arguments + [word for title in request.titles for word in ["--piece", retype(rng, title)]]
 
 
+def with_ignored(expected, request, later_entries, later_rulings):
+    """Adds what a list should say of the lines that were written after its concert."""
+    code, lines = expected
+    files = [("line", later_entries), ("rulings line", later_rulings if request.has_rulings else [])]
+    rows = [f"{later[0][0]} ({label} {later[0][1]}) and below" for label, later in files if later]
+    if code or not rows:
+        return expected
+    return code, [*lines[:-1], "Ignored after the concert:", *rows, "", lines[-1]]
+
+
 def check(seed, arguments, expected):
     arguments = [str(argument) for argument in arguments]
     run = subprocess.run([os.environ["PROGRAM"], *arguments], capture_output=True, encoding="utf-8")
@@ -377,7 +387,6 @@ def compare(seed, steps, names, pieces, uses_writer):
     choir.pass_days(1 if concert else 3)  # With no concert, rulings may be later than the register.
     requests = [whole, whole._replace(**part)]
     requests += [request._replace(has_rulings=True) for request in requests]
-    cases = [(list_arguments(rng, request), choir.expected_list(request)) for request in requests]
 
     # One dress day always has a rehearsal. The other may have none, or be outside the dates.
     days = [evening.date for evening in choir.evenings]
@@ -385,10 +394,20 @@ def compare(seed, steps, names, pieces, uses_writer):
     near = dress_rng.choice(days[len(days) // 2:]) + datetime.timedelta(dress_rng.choice([0, 0, 0, 1]))
     dressed = [whole._replace(dress=dress_rng.choice(days), has_rulings=seed % 3 != 0)]
     dressed.append(whole._replace(dress=near, has_rulings=seed % 2 == 0, **part))
-    cases += [(list_arguments(dress_rng, request), choir.expected_list(request)) for request in dressed]
+    lists = [(request, choir.expected_list(request)) for request in requests + dressed]
 
-    if concert:
-        choir.live(5)  # Nothing after the concert may show in its list.
+    # Of what's written after the concert, only the date and number of each file's first line may show.
+    entry_count, ruling_count = len(choir.lines), len(choir.director.rulings)
+    if concert and seed % 5 != 1:
+        choir.live(5)
+    elif concert:
+        choir.pass_days(2)  # Only the rulings may go on.
+    later_entries = [(text[:10], line) for line, text in enumerate(choir.lines, 1) if line > entry_count]
+    later_rulings = [(ruling.date, ruling.line) for ruling in choir.director.rulings[ruling_count:]]
+    cases = [
+        (list_arguments(rng, request), with_ignored(expected, request, later_entries, later_rulings))
+        for request, expected in lists
+    ]
     date = choir.date_near_an_evening()
     cases.append((["evening", "register", date], choir.expected_evening(date)))
 
