@@ -11,7 +11,7 @@ None.
 5. An evening with the wrong number of marks counts neither for nor against anyone.
 6. I may sing a piece exactly when I've rehearsed it enough, counting my excuses and make-ups, and didn't miss its dress rehearsal, or else when the director allows it. Whatever the rulings, I never may without a counted mark of present for it.
 7. The secretary never gets a list that rests on an evening which the old reader reads differently, or that leaves out one which it finds in the dates.
-8. The notes, "That day has no counted rehearsal of", "Also rehearsed", "Worth checking" and "Rulings not used", change no verdict, count or reason.
+8. The notes, "That day has no counted rehearsal of", "Also rehearsed", "Worth checking", "Rulings not used" and "Ignored after the concert", change no verdict, count or reason.
 9. Every piece that was rehearsed in the dates is either listed or named as also rehearsed, and never both.
 10. Memory doesn't grow with the number of pieces on an evening times the size of its roster.
 11. A ruling about me follows me as my marks do, and changes nobody else's verdict or reason.

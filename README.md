@@ -29,7 +29,7 @@ The second of those prints:
 
 | Option of `list` | Meaning |
 |-|-|
-| `--concert DATE` | List the singers on the roster at the end of that day, and ignore later lines. Without it, the whole register is used. |
+| `--concert DATE` | List the singers on the roster at the end of that day, and ignore later lines. The list says where those begin. Without it, the whole register is used. |
 | `--since DATE` | Ignore rehearsals before that day, such as an earlier season's. |
 | `--piece TITLE` | List only this piece. Repeat it for more. |
 | `--minimum N` | How many rehearsals of a piece a singer needs (2). |
@@ -139,7 +139,7 @@ If one of them was rehearsed, look for a line with the wrong number of marks, a 
 If DATE has no rehearsal, or is before `--since` or after `--concert`, there's no list, and the exit code is 2. It's no mistake if none of the listed pieces was rehearsed that day.
 
 ## The notes, and putting the register right
-The register can't tell what you meant, so `list` counts every line as it stands, and says where to look. The notes cover the dates from `--since` to `--concert`, and change no verdict, count, reason or exit code. If a line is right, leave it, and its note stays. If it's wrong, mend it in an editor, since the writer only adds lines, and run `list` again.
+The register can't tell what you meant, so `list` counts every line as it stands, and says where to look. The notes change no verdict, count, reason or exit code. The first two kinds below cover the dates from `--since` to `--concert`. If a line is right, leave it, and its note stays. If it's wrong, mend it in an editor, since the writer only adds lines, and run `list` again.
 
 **`Also rehearsed: Ave verum; Glorai`** names the pieces that `--piece` left out. If one is a misspelling of a listed piece, its evenings aren't counted for that piece. Search the register for it, and correct the title.
 
@@ -154,6 +154,12 @@ Correcting a name in those ways moves nobody, so the marks stay as they are.
 After the register's rows come those of the rulings, in their order:
 
 - **`may repeat rulings line M, and both count`.** This make-up took an absence, and has the date, singer and piece of line M, which is the first such make-up. If the singer did only one, delete this line or put `#` before it. A repeat that took no absence is only under "Rulings not used".
+
+**`Ignored after the concert:`** comes just above "Checked", and gives the first line of each file that's dated after `--concert`. Any kind of line counts, except blank lines and comments, and a file with no such line has no row. Check the date, since a mistyped year puts a line here:
+
+    Ignored after the concert:
+      2062-10-05 (line 7) and below
+      2062-10-08 (rulings line 8) and below
 
 A slip of another kind gets no note. A returning singer whose name is misspelled, as "Anne Lee" for "Ann Lee", starts again with no marks, and nothing says so. Nor is there a note for a wrong mark, or for an evening or a make-up that's entered again under another date.
 
@@ -230,7 +236,7 @@ The old reader has to find just the same rehearsal lines in the dates, and give 
 ### Only tested
 - **What's read:** the command line, which file is read as which, splitting the text into lines and fields, what each field means, and which spellings are the same name or title.
 - **How the list is printed:** its layout and all of its wording. That includes the numbers and dates in a reason, and the way that headings, notes and the line about the dress rehearsal are written out. It also includes the spelling of titles, and their order without `--piece` or after "Also rehearsed".
-- **These parts of the list:** the counts after "not in the choir for" and "not called to", which make-ups are worth checking, and the paragraphs "Not counted", "Rulings not used" and "Checked".
+- **These parts of the list:** the counts after "not in the choir for" and "not called to", which make-ups are worth checking, and the paragraphs "Not counted", "Rulings not used", "Ignored after the concert" and "Checked".
 - **The rest:** what `evening` shows, the error messages, the exit codes and all of the Python.
 
 The whole output of both commands is compared with a separate model on made-up choirs, with and without `--concert`, `--since`, `--piece`, `--rulings` and `--dress`, and with names and titles typed in many ways. The writer is tested with a disk that fills at each byte of a line. Another test counts the bytes that a list allocates, to see that they don't grow with an evening's pieces times its roster, with or without rulings. The list itself is held in memory, and has a row for each singer and listed piece, with the date of each absence.

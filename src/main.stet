@@ -9,7 +9,7 @@ import ./doubts
 import ./eligibility { Minimum, NeverRehearsed, Percent, Rule }
 import ./history { BadChange, Evening, History }
 import ./identity
-import ./period { Period }
+import ./period { DatedLine, Period }
 import ./register { BadLine, Entry }
 import ./report { Notes }
 import ./rulings { BadRuling, Ruling }
@@ -138,13 +138,17 @@ fn list_concert(text: Str, concert: Concert, rulings_text: Str = "") -> Text {
     any report.concert_list(_, _, _, _, _) returned list { result == list }
   }
 
+  period = concert.period()
   var entries = register.parse(text)
+  first_ignored_entry =
+    period.first_after(entries.map(entry => DatedLine { line: entry.line, date: entry.date }))
   if concert.date is some(last) { entries.retain(entry => entry.date <= last) }
   history = History.replay(entries)
   var written = rulings.parse(rulings_text)
+  first_ignored_ruling =
+    period.first_after(written.map(ruling => DatedLine { line: ruling.line, date: ruling.date }))
   if concert.date is some(last) { written.retain(ruling => ruling.date <= last) }
   resolved = identity.resolve(written, entries)
-  period = concert.period()
   evenings = history.evenings.filter(evening => period.has(evening.date))
   cross_check.check(text, period, evenings)
   if concert.dress is some(day) { check_dress(day, period, evenings) }
@@ -164,6 +168,8 @@ fn list_concert(text: Str, concert: Concert, rulings_text: Str = "") -> Text {
     doubts: doubts.find(entries, period, evenings),
     repeated_makeups: doubts.repeated_makeups(resolved, period, not_used),
     not_used,
+    first_ignored_entry,
+    first_ignored_ruling,
   }
 
   report.concert_list(evenings, pieces, singers, terms, notes)

@@ -10,3 +10,11 @@ pub fn Period.has(self, date: Date) -> Bool {
 
   (@first is not some(first) or first <= date) and (@last is not some(last) or date <= last)
 }
+
+// A line of the register or of the rulings.
+pub data DatedLine { line: Int, date: Date }
+
+pub fn Period.first_after(self, lines: [DatedLine]) -> DatedLine? {
+  last = try @last
+  lines.first_where(each => each.date > last)
+}

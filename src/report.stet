@@ -7,6 +7,7 @@ import ./absences { Absence, Status }
 import ./doubts { Doubt, Note, RepeatedMakeup }
 import ./eligibility { Piece, Rule, Standing }
 import ./history { Evening }
+import ./period { DatedLine }
 import ./register { Section }
 import ./roster { Singer }
 import ./terms { Terms }
@@ -19,6 +20,8 @@ pub data Notes {
   doubts: List<Note>,
   repeated_makeups: List<RepeatedMakeup>,
   not_used: List<Unused>,
+  first_ignored_entry: DatedLine?,
+  first_ignored_ruling: DatedLine?,
 }
 
 fn indented_table(rows: [List<Text>], alignments: [unicode.Align]) -> Text {
@@ -193,12 +196,23 @@ fn rulings_not_used(not_used: [Unused]) -> Text {
   "Rulings not used:\n{lines.join("")}\n"
 }
 
+fn ignored_row(label: Str, first: DatedLine?) -> Text {
+  found = first else return ""
+  "  {found.date} ({label} {found.line}) and below\n"
+}
+
+fn ignored_after_concert(entry: DatedLine?, ruling: DatedLine?) -> Text {
+  rows = ignored_row("line", entry) + ignored_row("rulings line", ruling)
+  if rows.is_empty() { "" } else { "Ignored after the concert:\n{rows}\n" }
+}
+
 fn footnotes(evenings: [Evening], notes: Notes) -> Text {
   checked = "Checked {evenings.size.with_noun("evening")} against the old reader.\n"
   also_rehearsed(notes.left_out)
     + not_counted(evenings)
     + worth_checking(notes.doubts, notes.repeated_makeups)
     + rulings_not_used(notes.not_used)
+    + ignored_after_concert(notes.first_ignored_entry, notes.first_ignored_ruling)
     + checked
 }
 
