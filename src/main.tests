@@ -1423,3 +1423,59 @@ test "a file that has only comments and blank lines after the concert has no row
   expect list_concert(text, concert, "{limits}9999-12-31 | limits | Gloria | 9 | 0")
     .contains("\n\nIgnored after the concert:\n  9999-12-31 (rulings line 4) and below\n\nChecked")
 }
+
+test "misspelled limits from before --since are pointed out, but not an earlier season's"
+    with scenarios {
+  register_text = """
+    2026-01-05 | join | Ann | soprano
+    2026-01-12 | rehearsal | all | Requiem | P
+    2026-09-01 | join | Bea | alto
+    2026-09-07 | rehearsal | all | Gloria | PP
+    2026-09-14 | rehearsal | all | Gloria | PP
+    2026-09-21 | rehearsal | all | Gloria | PP
+    """
+  rulings_text = """
+    2026-01-06 | limits | requiem | 3 | 50
+    2026-01-20 | makeup | Ann | Reqiuem
+    2026-08-25 | limits | Glorai | 4 | 75
+    """
+  with_tool(() => {
+    expect list_with(register_text, rulings_text, "--since 2026-09-01") == printed("""
+      To sing a piece: at least 2 rehearsals of it, and 75% of those called to.
+
+      Gloria: 2 of 2 may sing
+        yes  soprano  Ann  attended 3 of 3
+        yes  alto     Bea  attended 3 of 3
+
+      Rulings not used:
+        2026-08-25 (line 3): no rehearsal of Glorai
+
+      Checked 3 evenings against the old reader.
+      """)
+  })
+}
+
+test "early limits need any rehearsal up to the concert, and later ones one in the dates"
+    with scenarios {
+  register_text = """
+    2026-01-12 | rehearsal | all | Miscounted | PPP
+    {three_glorias}
+    2026-10-18 | rehearsal | all | Too late | PP
+    """
+  rulings_text = """
+    2026-08-31 | limits | Miscounted | 1 | 0
+    2026-08-31 | limits | Too late | 1 | 0
+    2026-08-31 | limits | GLORIA | 1 | 0
+    2026-09-01 | limits | Miscounted | 1 | 0
+    """
+  with_tool(() => {
+    answer = list_with(register_text, rulings_text, "--since 2026-09-01 --concert 2026-10-17")
+    expect answer.stdout.contains("""
+      Rulings not used:
+        2026-08-31 (line 2): no rehearsal of Too late
+        2026-09-01 (line 4): no rehearsal of Miscounted
+
+      Ignored after the concert:
+      """)
+  })
+}
