@@ -242,7 +242,9 @@ class Choir:
         notes = [f"{date} (line {line}): {text}" for line, date, text in sorted([*repeats(evenings), *joins])]
         if notes := [*notes, *repeated_makeups(rulings, request)]:
             lines += ["", "Worth checking:", *notes]
-        lacks = [(r, lack(r, spelling, request)) for r in rulings if is_since(r.date, request)]
+        ever = {title.lower() for evening in self.evenings for title in evening.titles}
+        lacks = [(r, lack(r, spelling if is_since(r.date, request) else ever, request))
+                 for r in rulings if is_since(r.date, request) or r.kind == "limits"]
         if not_used := [f"{r.date} (line {r.line}): {text}" for r, text in lacks if text]:
             lines += ["", "Rulings not used:", *not_used]
         return 0, lines + ["", f"Checked {plural(len(evenings), 'evening')} against the old reader."]
@@ -424,6 +426,10 @@ for seed in range(80):
 # Names that differ only in case are different singers, but count as used.
 for seed in range(80, 100):
     compare(seed, seed - 50, ["Bo Li", "bo li", "BO LI", "Zoë", "ZOË"], ["Kyrie", "Été"], True)
+
+# With many pieces, limits often name one that was rehearsed only before --since, or after the concert.
+for seed in range(100, 120):
+    compare(seed, 120, ["Ann", "Bo Li", "Cy"], [f"Piece {n}" for n in range(80)], True)
 
 # Decades of a large choir: about 3,000 evenings, 200 singers, 300 pieces and 10,000 rulings.
 compare(0, 6000, [f"Singer {n}" for n in range(280)], [f"Piece {n}" for n in range(300)], False)
