@@ -1,7 +1,7 @@
 # Notes
 
 ## Open questions
-None.
+Should the old reader be asked about a rehearsal before `--since`, if its title is all that keeps earlier limits out of "Rulings not used"? Rule 7 is taken not to ask for that, since no verdict, count or reason rests on such an evening. Asking would add to "Checked N evenings", and could turn a list into exit code 4.
 
 ## Rules that must always hold
 1. A mark goes to the singer who held its position that evening.
@@ -50,7 +50,7 @@ None.
 - Missing an evening that has no pieces is no absence, so there's nothing in it to excuse.
 - Make-ups and allowances need a counted mark of present for the piece in the dates, which may be later than the ruling.
 - Rulings after `--concert` only have to be well formed and in date order. Those before `--since` are all checked, but only their excuses and limits apply.
-- "Rulings not used" covers the rulings that are dated in the dates, whatever `--piece` says and even if the singer has left. An allowance that isn't needed, an excuse that repeats another and limits that a later line replaces aren't among them.
+- "Rulings not used" covers the rulings that are dated in the dates, and the limits before them, whatever `--piece` says and even if the singer has left. An allowance that isn't needed, an excuse that repeats another and limits that a later line replaces aren't among them.
 - A ruling's MINIMUM and PERCENT are written as the options are, so "50%" is a mistake.
 - A mistake in the rulings refuses the whole list. One in the register is named before it, and a malformed ruling before a name that isn't on the roster. A rulings file that isn't UTF-8 is unreadable, as a register is.
 - A singer missed a piece's dress rehearsal if, on the day of `--dress`, they have a counted mark of absent for that piece and no counted mark of present for it. So coming only for another piece, or sitting in on another section, doesn't help. Nor does a rehearsal that day with the wrong number of marks.

@@ -1,6 +1,6 @@
 # Choir attendance register reader
 
-Reads a choir's register, works out who held each position on each evening, and lists who has rehearsed enough to sing each piece, with reasons. It replaces the older Python reader in legacy/, and checks every evening that it uses against that reader before it prints anything.
+Reads a choir's register, works out who held each position on each evening, and lists who has rehearsed enough to sing each piece, with reasons. It replaces the older Python reader in legacy/, and checks every evening in the dates that it's given against that reader before it prints anything.
 
 ## Running it
 `stet build` writes tmp/main, and the folder main.foreign that has to stay beside it. Building needs Python 3.11 or later and a C compiler.
@@ -101,6 +101,8 @@ Bea's make-up, Finn's allowance and Dev's excuse each win them a place in the Gl
 - **`no mark of present`,** for a make-up or an allowance.
 - **`no absence to make up`.** There was none on or before its date, or the make-ups above it took them all.
 - **`no absence to excuse`** on its days, whatever other rulings say.
+
+A `limits` ruling from before `--since` gets the first of those rows too, if no rehearsal from the top of the register to the concert has its title, counted or not. So limits for an earlier season's pieces aren't mentioned, and nor is any other ruling from before `--since`.
 
 A malformed line, a name that isn't on that day's roster, a first day after the last, or a PIECE that's empty or has a `;` gives no list, and the message names `rulings line N`.
 
@@ -215,7 +217,7 @@ These start from the lines of the two files, once their fields have been read.
 **Mistakes**
 - Only blank lines and comments are skipped in reading a file, and its lines have to be in date order.
 - The check of the register passes exactly when each change fits the roster above it. The check of the rulings passes exactly when each name is on its day's roster. Otherwise, each finds the first line that's wrong. It's only tested that the command gives these checks every line up to the concert, and then stops and names the line.
-- Apart from help, nothing goes to standard output until the old reader has agreed, as described next. It gets the same text, and is asked about every evening that's used.
+- Apart from help, nothing goes to standard output until the old reader has agreed, as described next. It gets the same text, and is asked about every evening in the dates.
 
 The proofs assume that the program doesn't panic or run out of memory. They don't show that a good register gets a list, since either reader could refuse it.
 
@@ -231,7 +233,7 @@ They also take the rules as they're written in these files, so read them beside 
 | doubts.stet | Which of the register's lines are worth checking. |
 
 ### Checked on every run
-The old reader has to find just the same rehearsal lines in the dates, and give each the same date, sections, pieces, marks and singer in each position. It knows nothing of who a singer was on other evenings, or of rulings or eligibility, and isn't asked about changes below the last evening.
+The old reader has to find just the same rehearsal lines in the dates, and give each the same date, sections, pieces, marks and singer in each position. It knows nothing of who a singer was on other evenings, or of rulings or eligibility, and isn't asked about changes below the last evening. Nor is it asked about rehearsals before `--since`, whose titles only decide whether earlier limits are under "Rulings not used".
 
 ### Only tested
 - **What's read:** the command line, which file is read as which, splitting the text into lines and fields, what each field means, and which spellings are the same name or title.

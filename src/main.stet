@@ -161,7 +161,7 @@ fn list_concert(text: Str, concert: Concert, rulings_text: Str = "") -> Text {
   proof whole_register.list_is_true(
     entries, history, written, resolved, period, pieces, singers, terms,
   )
-  not_used = unused.find(resolved, period, evenings)
+  not_used = unused.find(resolved, entries, period, evenings)
   notes = Notes {
     not_at_dress: if concert.dress is some(day) { eligibility.lacking_on(day, pieces) } else { [] },
     left_out: eligibility.left_out(evenings, pieces),

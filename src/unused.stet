@@ -6,6 +6,7 @@ import ./attendance
 import ./eligibility { Piece }
 import ./history { Evening }
 import ./period { Period }
+import ./register { Entry }
 import ./roster { SingerId }
 import ./rulings { Decision, Ruling }
 
@@ -25,9 +26,40 @@ type Search {
   records: Map<(SingerId, Text), Record> = Map(),
 }
 
-// Covers the rulings that are dated in the period, in order. `evenings` are those in the period.
-pub fn find(resolved: [Ruling<SingerId>], period: Period, evenings: [Evening]) -> List<Unused> {
-  in_period = resolved.filter(ruling => period.has(ruling.date))
+// Covers the limits from before the period and all the rulings in it, in order. `resolved` and
+// `entries` run from the top of their files to the period's end, and `evenings` are those in it.
+pub fn find(
+  resolved: [Ruling<SingerId>],
+  entries: [Entry],
+  period: Period,
+  evenings: [Evening],
+) -> List<Unused> {
+  find_early(resolved.filter(ruling => not period.has(ruling.date)), entries)
+    + find_in_period(resolved.filter(ruling => period.has(ruling.date)), evenings)
+}
+
+// Early limits may be for an earlier season's piece, so any rehearsal of their title will do.
+fn find_early(early: [Ruling<SingerId>], entries: [Entry]) -> List<Unused> {
+  if early.is_empty() { return [] }
+
+  rehearsed = rehearsed_keys(entries)
+  early.filter_map(ruling => {
+    :limits(title, _) = ruling.decision else return none
+    if rehearsed.has(unicode.name_key(title)) { return none }
+    Unused { line: ruling.line, date: ruling.date, lack: :no_rehearsal(title) }
+  })
+}
+
+fn rehearsed_keys(entries: [Entry]) -> Set<Text> {
+  var keys = Set<Text>()
+  for entry in entries {
+    if entry.event is :rehearsal(rehearsal) { keys.extend(rehearsal.pieces.map(unicode.name_key)) }
+  }
+
+  keys
+}
+
+fn find_in_period(in_period: [Ruling<SingerId>], evenings: [Evening]) -> List<Unused> {
   if in_period.is_empty() { return [] }
 
   var search = Search {
