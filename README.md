@@ -207,12 +207,14 @@ These start from the lines of the two files, once their fields have been read.
 - A singer missed a piece's dress rehearsal exactly when, on the day of `--dress`, they have a counted mark of absent for that piece and none of present. They may then sing it only by an allowance. Without `--dress`, nobody missed one.
 - `--dress` never turns a no into a yes, changes nobody's absences, and changes no verdict for a piece that wasn't rehearsed that day.
 - It doesn't bar a singer who wasn't in the choir or wasn't called. A rehearsal with the wrong number of marks bars nobody.
+- Each listed piece either has a counted rehearsal that day or is named, once, as having none, and never both. No other title is named.
 - There's no list unless its day is in the dates and has a rehearsal.
 
 **Notes**
 - The notes and "Rulings not used" change no verdict, count or reason.
 - Each piece that was rehearsed in the dates is either listed or "Also rehearsed", and never both.
 - The register's lines worth checking are just the repeats and joins described above, in the register's order, each with the right name or line M. A join is noted as a former singer's exactly when it brings one back.
+- "Ignored after the concert" has a line of a file exactly when one is dated after the concert. That line and those below it are just the ones that are.
 
 **Mistakes**
 - Only blank lines and comments are skipped in reading a file, and its lines have to be in date order.
@@ -236,9 +238,9 @@ They also take the rules as they're written in these files, so read them beside 
 The old reader has to find just the same rehearsal lines in the dates, and give each the same date, sections, pieces, marks and singer in each position. It knows nothing of who a singer was on other evenings, or of rulings or eligibility, and isn't asked about changes below the last evening. Nor is it asked about rehearsals before `--since`, whose titles only decide whether earlier limits are under "Rulings not used".
 
 ### Only tested
-- **What's read:** the command line, which file is read as which, splitting the text into lines and fields, what each field means, and which spellings are the same name or title.
-- **How the list is printed:** its layout and all of its wording. That includes the numbers and dates in a reason, and the way that headings, notes and the line about the dress rehearsal are written out. It also includes the spelling of titles, and their order without `--piece` or after "Also rehearsed".
-- **These parts of the list:** the counts after "not in the choir for" and "not called to", which make-ups are worth checking, and the paragraphs "Not counted", "Rulings not used", "Ignored after the concert" and "Checked".
+- **What's read:** the command line and its refusal of a repeated option, which file is read as which, splitting the text into lines and fields, what each field means, and which spellings are the same name or title.
+- **How the list is printed:** its layout and all of its wording. That includes the numbers and dates in a reason, and the way that headings, notes and the lines about the dress rehearsal are written out. It also includes the spelling of titles, and their order without `--piece`, after "Also rehearsed" or after "no counted rehearsal of".
+- **These parts of the list:** the counts after "not in the choir for" and "not called to", which make-ups are worth checking, and the paragraphs "Not counted", "Rulings not used" and "Checked".
 - **The rest:** what `evening` shows, the error messages, the exit codes and all of the Python.
 
 The whole output of both commands is compared with a separate model on made-up choirs, with and without `--concert`, `--since`, `--piece`, `--rulings` and `--dress`, and with names and titles typed in many ways. The writer is tested with a disk that fills at each byte of a line. Another test counts the bytes that a list allocates, to see that they don't grow with an evening's pieces times its roster, with or without rulings. The list itself is held in memory, and has a row for each singer and listed piece, with the date of each absence.

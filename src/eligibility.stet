@@ -233,11 +233,26 @@ pub spec fn accounts_for_each_piece(evenings: [Evening], listed: [Piece], also: 
   }
 }
 
+spec fn is_lacking(day: Date, listed: [Piece], title: Text) -> Bool {
+  any piece in listed {
+    piece.title == title
+      and every evening in piece.evenings { evening.date != day or evening.is_miscounted() }
+  }
+}
+
 // Returns the titles of the pieces that have no counted rehearsal on the day, in order. A piece
 // that's listed twice is named once.
 pub fn lacking_on(day: Date, listed: [Piece]) -> List<Text> {
+  claim every title: Text { result.has(title) == is_lacking(day, listed, title) }
+  claim every j in 0..result.size {
+    every i in 0..j { result[i] != result[j] }
+  }
+
   var titles = List<Text>(), named = Set<Text>()
-  for piece in listed {
+  for at, piece in listed {
+    invariant every title: Text { named.has(title) == titles.has(title) }
+    invariant every title: Text { titles.has(title) == is_lacking(day, listed[..at], title) }
+
     if piece.evenings.any(evening => evening.date == day and not evening.is_miscounted()) {
       continue
     }
@@ -246,4 +261,31 @@ pub fn lacking_on(day: Date, listed: [Piece]) -> List<Text> {
   }
 
   titles
+}
+
+// Rule 15. `named` has the title of each listed piece that has no counted rehearsal on the day, and
+// no other.
+pub spec fn accounts_for_day(
+  evenings: [Evening],
+  listed: [Piece],
+  day: Date,
+  named: [Text],
+) -> Bool {
+  named.all(title => listed.any(piece => piece.title == title)) and every piece in listed {
+    if unicode.name_key(piece.title) returns key {
+      named.has(piece.title) != any evening in evenings {
+        evening.date == day
+          and evening.rehearsal.marks.size == evening.singers.size
+          and includes(evening.rehearsal.pieces, key)
+      }
+    }
+  }
+}
+
+pub proof fn day_is_accounted_for(evenings: [Evening], listed: [Piece], day: Date) {
+  require every piece in listed {
+    if unicode.name_key(piece.title) returns key { piece.evenings == evenings_of(evenings, key) }
+  }
+
+  claim if lacking_on(day, listed) returns named { accounts_for_day(evenings, listed, day, named) }
 }

@@ -9,7 +9,7 @@ import ./doubts
 import ./eligibility { Minimum, NeverRehearsed, Percent, Rule }
 import ./history { BadChange, Evening, History }
 import ./identity
-import ./period { DatedLine, Period }
+import ./period { Period }
 import ./register { BadLine, Entry }
 import ./report { Notes }
 import ./rulings { BadRuling, Ruling }
@@ -105,6 +105,21 @@ fn list_concert(text: Str, concert: Concert, rulings_text: Str = "") -> Text {
     }
   }
 
+  // Rule 15. Each listed piece has a counted rehearsal that day or is named, and never both.
+  claim before report.concert_list(counted, listed, _, _, noted) {
+    if concert.dress is some(day) {
+      eligibility.accounts_for_day(counted, listed, day, noted.not_at_dress)
+    }
+  }
+
+  // No line is ignored in silence. Those after the concert are just the named one and those below.
+  claim before report.concert_list(_, _, _, _, noted) {
+    register.parse(text) returns parsed
+      and rulings.parse(rulings_text) returns ruled
+      and concert.period().is_cut_at(register.dated_lines(parsed), noted.first_ignored_entry)
+      and concert.period().is_cut_at(rulings.dated_lines(ruled), noted.first_ignored_ruling)
+  }
+
   // The lines worth checking are looked for from the top of the register to the concert.
   claim before doubts.find(lines, dates, _) {
     dates == concert.period()
@@ -140,13 +155,11 @@ fn list_concert(text: Str, concert: Concert, rulings_text: Str = "") -> Text {
 
   period = concert.period()
   var entries = register.parse(text)
-  first_ignored_entry =
-    period.first_after(entries.map(entry => DatedLine { line: entry.line, date: entry.date }))
+  first_ignored_entry = period.first_after(register.dated_lines(entries))
   if concert.date is some(last) { entries.retain(entry => entry.date <= last) }
   history = History.replay(entries)
   var written = rulings.parse(rulings_text)
-  first_ignored_ruling =
-    period.first_after(written.map(ruling => DatedLine { line: ruling.line, date: ruling.date }))
+  first_ignored_ruling = period.first_after(rulings.dated_lines(written))
   if concert.date is some(last) { written.retain(ruling => ruling.date <= last) }
   resolved = identity.resolve(written, entries)
   evenings = history.evenings.filter(evening => period.has(evening.date))
@@ -161,6 +174,10 @@ fn list_concert(text: Str, concert: Concert, rulings_text: Str = "") -> Text {
   proof whole_register.list_is_true(
     entries, history, written, resolved, period, pieces, singers, terms,
   )
+  if concert.dress is some(day) {
+    proof eligibility.day_is_accounted_for(evenings, pieces, day)
+  }
+
   not_used = unused.find(resolved, entries, period, evenings)
   notes = Notes {
     not_at_dress: if concert.dress is some(day) { eligibility.lacking_on(day, pieces) } else { [] },

@@ -1,5 +1,6 @@
 // Reads the lines of a register. It doesn't look at whether a change fits the roster.
 import time { Date }
+import ./period { DatedLine }
 import ./spelling
 
 // The cases are in roster order.
@@ -54,8 +55,13 @@ pub fn fields_of(line: Str) -> List<Str>? {
 }
 
 pub fn parse(text: Str) -> List<Entry> {
-  // No entry is dated before one above it.
+  // No entry is dated or numbered before one above it.
   claim if succeeds { in_date_order(result) }
+  claim if succeeds {
+    every j in 0..result.size {
+      every i in 0..j { result[i].line < result[j].line }
+    }
+  }
 
   // Each line that says something gives one entry, in order. None is skipped or read twice.
   spec lines = lines_of(text)
@@ -66,6 +72,11 @@ pub fn parse(text: Str) -> List<Entry> {
 
   var entries = List<Entry>()
   for index, written in lines_of(text) {
+    invariant every entry in entries { entry.line <= index }
+    invariant every j in 0..entries.size {
+      every i in 0..j { entries[i].line < entries[j].line }
+    }
+
     line = index + 1
     found = parse_entry(line, written) catch problem { fail BadLine { line, problem } }
     entry = found else continue
@@ -83,6 +94,15 @@ pub spec fn in_date_order(entries: [Entry]) -> Bool {
   every later in 0..entries.size {
     every earlier in 0..later { entries[earlier].date <= entries[later].date }
   }
+}
+
+pub fn dated_lines(entries: [Entry]) -> List<DatedLine> {
+  claim result.size == entries.size
+  claim every at, each in result {
+    each.line == entries[at].line and each.date == entries[at].date
+  }
+
+  entries.map(entry => DatedLine { line: entry.line, date: entry.date })
 }
 
 fn parse_entry(line: Int, written: Str) -> Entry? {

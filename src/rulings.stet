@@ -1,7 +1,7 @@
 // Reads the director's rulings. It doesn't look at whether a name is on the roster.
 import time { Date }
 import ./eligibility { Minimum, Percent, Rule }
-import ./period { Period }
+import ./period { DatedLine, Period }
 import ./register
 import ./ruling_book
 import ./spelling
@@ -27,6 +27,11 @@ pub data BadRuling { line: Int, message: Text }
 
 pub fn parse(text: Str) -> List<Ruling<Text>> {
   claim if succeeds { ruling_book.in_date_order(result) }
+  claim if succeeds {
+    every j in 0..result.size {
+      every i in 0..j { result[i].line < result[j].line }
+    }
+  }
 
   // Each line that says something gives one ruling, in order. None is skipped or read twice.
   spec lines = register.lines_of(text)
@@ -37,6 +42,11 @@ pub fn parse(text: Str) -> List<Ruling<Text>> {
 
   var rulings = List<Ruling<Text>>()
   for index, written in register.lines_of(text) {
+    invariant every ruling in rulings { ruling.line <= index }
+    invariant every j in 0..rulings.size {
+      every i in 0..j { rulings[i].line < rulings[j].line }
+    }
+
     line = index + 1
     found = parse_ruling(line, written) catch failure {
       match failure {
@@ -54,6 +64,15 @@ pub fn parse(text: Str) -> List<Ruling<Text>> {
   }
 
   rulings
+}
+
+pub fn dated_lines(written: [Ruling<Text>]) -> List<DatedLine> {
+  claim result.size == written.size
+  claim every at, each in result {
+    each.line == written[at].line and each.date == written[at].date
+  }
+
+  written.map(ruling => DatedLine { line: ruling.line, date: ruling.date })
 }
 
 fn parse_ruling(line: Int, written: Str) -> Ruling<Text>? {
