@@ -1,6 +1,6 @@
 # Choir attendance register reader
 
-Reads a choir's register, works out who held each position on each evening, and lists who has rehearsed enough to sing each piece, with reasons. It replaces the older Python reader in legacy/, and checks every evening in the dates that it's given against that reader before it prints anything.
+Reads a choir's register, works out who held each position on each evening, and lists who has rehearsed enough to sing each piece, with reasons. It replaces the older Python reader in legacy/, and checks every evening whose marks it uses against that reader before it prints anything.
 
 ## Running it
 `stet build` writes tmp/main, and the folder main.foreign that has to stay beside it. Building needs Python 3.11 or later and a C compiler.
@@ -136,7 +136,7 @@ So the dress rehearsal bars nobody from a piece that has no counted rehearsal th
 
     That day has no counted rehearsal of: Sanctus; Gloria
 
-If one of them was rehearsed, look for a line with the wrong number of marks, a misspelled title or no pieces. Mend it, and run `list` again. One section's rehearsal of a piece is a counted rehearsal, so that piece isn't named.
+If one of them was rehearsed that day, look for a line with the wrong number of marks, a misspelled title or no pieces. Mend it, and run `list` again. One section's rehearsal of a piece is a counted rehearsal, so that piece isn't named.
 
 If DATE has no rehearsal, or is before `--since` or after `--concert`, there's no list, and the exit code is 2. It's no mistake if none of the listed pieces was rehearsed that day.
 
@@ -214,7 +214,7 @@ These start from the lines of the two files, once their fields have been read.
 - The notes and "Rulings not used" change no verdict, count or reason.
 - Each piece that was rehearsed in the dates is either listed or "Also rehearsed", and never both.
 - The register's lines worth checking are just the repeats and joins described above, in the register's order, each with the right name or line M. A join is noted as a former singer's exactly when it brings one back.
-- "Ignored after the concert" has a line of a file exactly when one is dated after the concert. That line and those below it are just the ones that are.
+- "Ignored after the concert" has the first line of each file that's dated after the concert, if there is one. Every line below it is after the concert too.
 
 **Mistakes**
 - Only blank lines and comments are skipped in reading a file, and its lines have to be in date order.
@@ -245,4 +245,4 @@ The old reader has to find just the same rehearsal lines in the dates, and give 
 
 The whole output of both commands is compared with a separate model on made-up choirs, with and without `--concert`, `--since`, `--piece`, `--rulings` and `--dress`, and with names and titles typed in many ways. The writer is tested with a disk that fills at each byte of a line. Another test counts the bytes that a list allocates, to see that they don't grow with an evening's pieces times its roster, with or without rulings. The list itself is held in memory, and has a row for each singer and listed piece, with the date of each absence.
 
-The largest made-up choir has 3,000 evenings, 200 singers and 10,000 rulings, and its list takes about 5 seconds. The old reader replays every change for each evening, so twice the years take about four times as long. `--since` avoids that.
+The largest made-up choir has 3,000 evenings, 200 singers and 15,000 rulings, and its list takes about 5 seconds. The old reader replays every change for each evening, so twice the years take about four times as long. `--since` avoids that.

@@ -1,4 +1,5 @@
 # Reviews
+The owner has since settled the first review's points 1 and 2, and the second's 1, 2 and 3. README.md says what happens now. The other points stay as they are.
 
 ## 2027-01-07, after `--dress` was added
 **No bug was found.**

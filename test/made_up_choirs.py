@@ -431,5 +431,5 @@ for seed in range(80, 100):
 for seed in range(100, 120):
     compare(seed, 120, ["Ann", "Bo Li", "Cy"], [f"Piece {n}" for n in range(80)], True)
 
-# Decades of a large choir: about 3,000 evenings, 200 singers, 300 pieces and 10,000 rulings.
+# Decades of a large choir: about 3,000 evenings, 200 singers, 300 pieces and 15,000 rulings.
 compare(0, 6000, [f"Singer {n}" for n in range(280)], [f"Piece {n}" for n in range(300)], False)
