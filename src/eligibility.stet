@@ -263,23 +263,25 @@ pub fn lacking_on(day: Date, listed: [Piece]) -> List<Text> {
   titles
 }
 
-// Rule 15. `named` has the title of each listed piece that has no counted rehearsal on the day, and
-// no other.
+// Rule 15. `named` has the title of each listed piece that has no counted rehearsal on the day,
+// once, and no other.
 pub spec fn accounts_for_day(
   evenings: [Evening],
   listed: [Piece],
   day: Date,
   named: [Text],
 ) -> Bool {
-  named.all(title => listed.any(piece => piece.title == title)) and every piece in listed {
-    if unicode.name_key(piece.title) returns key {
-      named.has(piece.title) != any evening in evenings {
-        evening.date == day
-          and evening.rehearsal.marks.size == evening.singers.size
-          and includes(evening.rehearsal.pieces, key)
+  named.all(title => listed.any(piece => piece.title == title))
+    and (every at, title in named { not named[..at].has(title) })
+    and every piece in listed {
+      if unicode.name_key(piece.title) returns key {
+        named.has(piece.title) != any evening in evenings {
+          evening.date == day
+            and evening.rehearsal.marks.size == evening.singers.size
+            and includes(evening.rehearsal.pieces, key)
+        }
       }
     }
-  }
 }
 
 pub proof fn day_is_accounted_for(evenings: [Evening], listed: [Piece], day: Date) {
