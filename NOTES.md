@@ -1,28 +1,23 @@
 # Notes
 
-## Open questions
-Should the old reader be asked about a rehearsal before `--since`, if its title is all that keeps earlier limits out of "Rulings not used"? Rule 7 is taken not to ask for that, since no verdict, count or reason rests on such an evening. Asking would add to "Checked N evenings", and could turn a list into exit code 4.
-
 ## Rules that must always hold
-1. A mark goes to the singer who held its position that evening.
-2. My marks follow me through changes of name or section.
-3. I'm never counted absent before I joined, or while I was away from the choir.
-4. I'm never counted absent from another section's rehearsal.
-5. An evening with the wrong number of marks counts neither for nor against anyone.
-6. I may sing a piece exactly when I've rehearsed it enough, counting my excuses and make-ups, and didn't miss its dress rehearsal, or else when the director allows it. Whatever the rulings, I never may without a counted mark of present for it.
-7. The secretary never gets a list that rests on an evening which the old reader reads differently, or that leaves out one which it finds in the dates.
-8. The notes, "That day has no counted rehearsal of", "Also rehearsed", "Worth checking", "Rulings not used" and "Ignored after the concert", change no verdict, count or reason.
-9. Every piece that was rehearsed in the dates is either listed or named as also rehearsed, and never both.
-10. Memory doesn't grow with the number of pieces on an evening times the size of its roster.
-11. A ruling about me follows me as my marks do, and changes nobody else's verdict or reason.
-12. Adding an excuse, a make-up or an allowance never costs anyone their place.
-13. `--dress` never turns a no into a yes, and changes nothing in the list of a piece that wasn't rehearsed that day. Without it, nobody has missed a dress rehearsal.
-14. No option that I give is silently dropped.
-15. With `--dress`, each listed piece either has a counted rehearsal that day or is named as having none, and never both.
+Comments in the code cite these by number. "In the dates" means from `--since` to `--concert`.
+
+1. A mark goes to the singer who held its position that evening, and follows them through changes of name or section.
+2. I'm never counted absent before I joined, while I was away from the choir, or from another section's rehearsal.
+3. An evening with the wrong number of marks counts neither for nor against anyone.
+4. I may sing a piece exactly when I've rehearsed it enough, counting my excuses and make-ups, and didn't miss a rehearsal of it that `--dress` makes compulsory, or else when the director allows it. Whatever the rulings, I never may without a counted mark of present for it.
+5. The secretary never gets a list that rests on an evening which the old reader reads differently, or that leaves out one which it finds in the dates.
+6. The notes above and below the pieces change no verdict, count or reason.
+7. Every piece that was rehearsed in the dates is either listed or named as also rehearsed, and never both.
+8. Memory doesn't grow with the number of pieces on an evening times the size of its roster.
+9. A ruling about me follows me as my marks do, and changes nobody else's verdict or reason.
+10. Adding an excuse, a make-up or an allowance never costs anyone their place.
+11. `--dress` never turns a no into a yes, and changes nothing in the list of a piece that wasn't rehearsed that day.
+12. With `--dress`, each listed piece either has a counted rehearsal that day or is named as having none, and never both.
+13. No option that I give is silently dropped.
 
 ## Other rules
-"In the dates" means from `--since` to `--concert`.
-
 - A singer needs at least 2 rehearsals of a piece, and at least 75% of those that they were called to. Options change both, and a piece's last `limits` ruling replaces them, even if it's stricter.
 - Roster order is sopranos, altos, tenors and basses, each in the order that they came to the section. Leaving closes the gap, and a change of name moves nobody.
 - Everyone on the roster has a mark at a section's rehearsal, as at any other. The marks of the sections that weren't called are ignored, so sitting in on another section earns nothing either.
@@ -32,7 +27,7 @@ Should the old reader be asked about a rehearsal before `--since`, if its title 
 - The notes on joins and rehearsals are under "Worth checking", in the register's order. They cover the lines in the dates, whatever `--piece` says and whether or not the singer is still in the choir.
 - A title that's misspelled on one evening is another piece. The pieces in the dates that `--piece` leaves out are named after "Also rehearsed", in the order and spelling that they would have without it.
 - A line that's dated before the one above it refuses the register. Nobody can tell whether the marks in between were written with that change or without it.
-- If the old reader disagrees about an evening, or finds one that the command didn't, no list is printed, and the evening's line is named. The exit code is 4, as it is when only the old reader refuses the register. The old reader needn't be asked about changes below the last evening.
+- If the old reader disagrees about an evening, or finds one that the command didn't, no list is printed, and the evening's line is named. The exit code is 4, as it is when only the old reader refuses the register. The old reader needn't be asked about changes below the last evening, and isn't asked about rehearsals before `--since`.
 - Lines with the same date take effect from top to bottom, so someone who joins below a rehearsal has no mark in it.
 - Any mistake but the wrong number of marks, such as an unknown mark or name, refuses the whole register and names the line. Lines after `--concert` only have to be well formed and in date order.
 - A line with another kind of line break in it, such as a lone CR, is a mistake, even in a comment.

@@ -65,7 +65,7 @@ pub fn tally(evenings: [Evening], id: SingerId) -> Tally {
 
 // The singer was counted absent from one of the day's rehearsals, and present at none. So someone
 // who wasn't in the choir or wasn't called hasn't missed the day, and a rehearsal with the wrong
-// number of marks makes no difference (rules 3, 4 and 5).
+// number of marks makes no difference (rules 2 and 3).
 pub fn missed_day(evenings: [Evening], id: SingerId, day: Date) -> Bool {
   claim if every evening in evenings { history.has_each_once(evening.singers) } {
     result

@@ -32,7 +32,7 @@ pub spec fn is_marked_on(
   }
 }
 
-// Rule 13. It changes nobody's absences or whether they reach the limits, and wins nobody a place.
+// Rule 11. It changes nobody's absences or whether they reach the limits, and wins nobody a place.
 // It changes nothing at all for a singer who came.
 pub proof fn it_never_wins_a_place(
   entries: [Entry],
@@ -55,7 +55,7 @@ pub proof fn it_never_wins_a_place(
   marked_on_day(entries, entries.size, period, day, key, name, :absent)
 }
 
-// Rule 13. It changes nothing for a piece that wasn't rehearsed that day.
+// Rule 11. It changes nothing for a piece that wasn't rehearsed that day.
 pub proof fn it_leaves_other_pieces_alone(
   entries: [Entry],
   written: [Ruling<Text>],
@@ -73,7 +73,7 @@ pub proof fn it_leaves_other_pieces_alone(
   marked_on_day(entries, entries.size, period, day, key, name, :absent)
 }
 
-// Rules 3, 4 and 5. It changes nothing for a singer unless one of that day's rehearsals of the
+// Rules 2 and 3. It changes nothing for a singer unless one of that day's rehearsals of the
 // piece has the right number of marks, and called the section that their own lines had put them in.
 pub proof fn it_spares_those_who_were_not_expected(
   entries: [Entry],
@@ -106,7 +106,7 @@ pub proof fn it_spares_those_who_were_not_expected(
   }
 }
 
-// Rule 6. Whatever their attendance, excuses, make-ups and limits, a singer who missed it may sing
+// Rule 4. Whatever their attendance, excuses, make-ups and limits, a singer who missed it may sing
 // only by an allowance.
 pub proof fn only_an_allowance_lets_a_singer_off(
   entries: [Entry],

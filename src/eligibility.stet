@@ -224,7 +224,7 @@ pub fn left_out(evenings: [Evening], listed: [Piece]) -> List<Text> {
   titles.filter(title => not listed_keys.has(unicode.name_key(title)))
 }
 
-// Rule 9. `also` names each piece that was rehearsed and isn't listed, and no other.
+// Rule 7. `also` names each piece that was rehearsed and isn't listed, and no other.
 pub spec fn accounts_for_each_piece(evenings: [Evening], listed: [Piece], also: [Text]) -> Bool {
   every key: Text {
     includes(also, key)
@@ -263,7 +263,7 @@ pub fn lacking_on(day: Date, listed: [Piece]) -> List<Text> {
   titles
 }
 
-// Rule 15. `named` has the title of each listed piece that has no counted rehearsal on the day,
+// Rule 12. `named` has the title of each listed piece that has no counted rehearsal on the day,
 // once, and no other.
 pub spec fn accounts_for_day(
   evenings: [Evening],

@@ -11,7 +11,7 @@ import ./ruling_book { Grant, count, is_excused, settled }
 import ./rulings { Ruling }
 import ./whole_register { dates_marked, judgement, missed_dress, rule_for }
 
-// Rule 6. Whatever the rulings, nobody may sing a piece without a counted mark of present for it.
+// Rule 4. Whatever the rulings, nobody may sing a piece without a counted mark of present for it.
 pub proof fn nobody_sings_unrehearsed(
   entries: [Entry],
   written: [Ruling<Text>],
@@ -47,7 +47,7 @@ pub proof fn marks_alone_decide_without_rulings(
       and not missed_dress(entries, period, key, name, dress))
 }
 
-// Rule 11. A ruling about someone else could be struck out, and a singer would have the same
+// Rule 9. A ruling about someone else could be struck out, and a singer would have the same
 // verdict, the same absences and the same limits.
 pub proof fn a_ruling_touches_nobody_else(
   entries: [Entry],
@@ -71,7 +71,7 @@ pub proof fn a_ruling_touches_nobody_else(
   grants_split(entries, above, ruling, below, name)
 }
 
-// Rule 12. Wherever an excuse, a make-up or an allowance is added to the file, and whoever it's
+// Rule 10. Wherever an excuse, a make-up or an allowance is added to the file, and whoever it's
 // for, everyone who could sing a piece still may.
 pub proof fn a_favour_never_costs_a_place(
   entries: [Entry],

@@ -43,7 +43,7 @@ Concert is cli.Cli {
   dress as "--dress DATE"
 }
 
-// Rule 7. Apart from help, all that's printed is a command's answer, once the check has passed.
+// Rule 5. Apart from help, all that's printed is a command's answer, once the check has passed.
 claim before io.write_stdout(output) {
   cross_check.check returned _ and any run(_) returned answer { output == answer.bytes }
 }
@@ -93,7 +93,7 @@ fn list_concert(text: Str, concert: Concert, rulings_text: Str = "") -> Text {
     any eligibility.programme(source, _) returned found { source == counted and found == listed }
   }
 
-  // Rule 9. Each piece of those evenings is listed or named as also rehearsed, and never both.
+  // Rule 7. Each piece of those evenings is listed or named as also rehearsed, and never both.
   claim before report.concert_list(counted, listed, _, _, noted) {
     eligibility.accounts_for_each_piece(counted, listed, noted.left_out)
   }
@@ -105,7 +105,7 @@ fn list_concert(text: Str, concert: Concert, rulings_text: Str = "") -> Text {
     }
   }
 
-  // Rule 15. Each listed piece has a counted rehearsal that day or is named, and never both.
+  // Rule 12. Each listed piece has a counted rehearsal that day or is named, and never both.
   claim before report.concert_list(counted, listed, _, _, noted) {
     if concert.dress is some(day) {
       eligibility.accounts_for_day(counted, listed, day, noted.not_at_dress)

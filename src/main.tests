@@ -467,7 +467,7 @@ fn bytes_to_list(pieces: Size, singers: Size, has_rulings: Bool) -> Int {
   sim.bytes_allocated(() => { _ = list_concert(text, concert, rulings_text) })
 }
 
-// Rule 10. A copy of the roster, or just of the marks, for each piece would take at least a byte
+// Rule 8. A copy of the roster, or just of the marks, for each piece would take at least a byte
 // for each of the 50 times 200 pairs.
 test "more pieces on an evening take no more memory in a large choir than in a small one" {
   has_rulings = each(false, true)
@@ -1068,7 +1068,7 @@ test "the dress rehearsal needn't have any of the listed pieces" with scenarios 
   })
 }
 
-// Rules 3 and 4. Cy is away, Dev isn't called until he moves, and Eve joins below the rehearsal.
+// Rule 2. Cy is away, Dev isn't called until he moves, and Eve joins below the rehearsal.
 test "nobody misses a dress rehearsal that they weren't in the choir for, or called to"
     with scenarios {
   register_text = """
@@ -1114,7 +1114,7 @@ fn verdict_after_dress(rehearsals: [Str]) -> Text {
   row.words().first() else panic("it has a verdict")
 }
 
-// Rule 5.
+// Rule 3.
 test "a dress rehearsal with the wrong number of marks neither bars anyone nor lets them off" {
   miscounted = "all | Gloria | {each("", "AA", "PP")}"
   expect verdict_after_dress([miscounted]) == "yes"

@@ -13,7 +13,7 @@ import ./roster { Singer }
 import ./terms { Terms }
 import ./unused { Lack, Unused }
 
-// What a list points out. None of it changes a verdict, a count or a reason (rule 8).
+// What a list points out. None of it changes a verdict, a count or a reason (rule 6).
 pub data Notes {
   not_at_dress: List<Text>,
   left_out: List<Text>,
@@ -225,7 +225,7 @@ pub fn concert_list(
   notes: Notes,
 ) -> Text {
   // Each piece's list is there in turn, for these singers and these terms, with nothing between.
-  // The notes only come above and below them (rule 8).
+  // The notes only come above and below them (rule 6).
   spec lists = pieces.map(piece => piece_list(piece, singers, terms))
   claim result
     == introduction(terms.usual, terms.dress, notes.not_at_dress)

@@ -18,7 +18,7 @@ pub data Unused { line: Int, date: Date, lack: Lack }
 type Record { has_mark: Bool, absences: List<Absence> }
 
 // What the evenings in the dates have for rulings to apply to. `missed` has the dates of a singer's
-// absences from any piece. It and `records` have only what a ruling has asked about (rule 10).
+// absences from any piece. It and `records` have only what a ruling has asked about (rule 8).
 type Search {
   pieces: Map<Text, Piece>,
   with_pieces: List<Evening>,

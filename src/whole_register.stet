@@ -16,7 +16,7 @@ import ./ruling_book { Judgement }
 import ./rulings { Ruling }
 import ./terms { Terms }
 
-// Rules 1 and 2. The marks that the program finds under a singer's number are the ones that the
+// Rule 1. The marks that the program finds under a singer's number are the ones that the
 // register gave them, under any of their names and in any of their sections, and nobody else's.
 pub proof fn marks_follow_their_singer(
   entries: [Entry],
@@ -51,7 +51,7 @@ pub spec fn own_section(entries: [Entry], at: Int, name: Text) -> Section? {
   }
 }
 
-// Rules 3 and 4. Nobody is marked absent, or present, before they joined, while they were away, or
+// Rule 2. Nobody is marked absent, or present, before they joined, while they were away, or
 // at a rehearsal that their section of that time wasn't called to.
 pub proof fn only_called_members_are_marked(entries: [Entry], at: Size, name: Text, mark: Mark) {
   require rulebook.all_fit(entries), rulebook.gives_mark(entries, at, name, mark)
@@ -178,7 +178,7 @@ pub spec fn is_true_list(
   }
 }
 
-// Rules 1, 2, 5 and 6, and the first half of rule 11, for a whole list.
+// Rules 1, 3 and 4, and the first half of rule 9, for a whole list.
 pub proof fn list_is_true(
   entries: [Entry],
   replayed: History,
