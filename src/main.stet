@@ -241,7 +241,7 @@ fn report_error(exit_code: u8, message: Str) -> u8 {
   io.report(exit_code, "choir: {system.unquoted_line(message)}")
 }
 
-fn main() -> u8 {
+pub fn main() -> u8 {
   command = cli.read<Command>("choir", reject_repeats: true) catch e { return cli.report(e) }
   output = run(command) catch failure {
     return match failure {

@@ -2,22 +2,11 @@
 import sim
 import server/scenarios { CommandResult, run_command, write_file }
 import ./old_reader { OldRegister, RehearsalLine }
+import ./tests/helpers {
+  autumn, last_row, list_of, list_with, on_one_day, printed, refused, three_glorias, with_tool,
+}
 
-const autumn: [u8] = embed "../examples/autumn.register"
 const autumn_rulings: [u8] = embed "../examples/autumn.rulings"
-
-fn with_tool(scene: fn()) {
-  scenarios.run(main, autostart: false, () => {
-    write_file("autumn", autumn)
-    scene()
-  })
-}
-
-fn printed(lines: Str) -> CommandResult { CommandResult { stdout: "{lines}\n" } }
-
-fn refused(exit_code: u8, message: Str) -> CommandResult {
-  CommandResult { exit_code, stderr: "choir: {message}\n" }
-}
 
 test "the list gives a reason for each singer and piece" with scenarios {
   with_tool(() => {
@@ -131,14 +120,7 @@ test "a comment that ends with a lone CR doesn't hide the rehearsal below it" wi
   })
 }
 
-// Returns the row that `list` gives for the last singer, if these lines are all on one date.
-fn last_row(lines: [Str], pieces: [Text] = []) -> Text {
-  text = lines.map(line => "2026-09-07 | {line}\n").join("")
-  list = list_concert(text, Concert { date: none, since: none, pieces })
-  list.lines().last_where(line => line.contains("attended")) else panic("there's a singer")
-}
-
-test "a singer who comes back gets their marks, however the accent is typed" {
+test "a singer who comes back gets their marks, however the accent is typed" with scenarios {
   lines = [
     "join | Zo\u{eb} | alto",
     "rehearsal | all | Gloria | P",
@@ -146,18 +128,22 @@ test "a singer who comes back gets their marks, however the accent is typed" {
     "leave | Zo\u{eb}",
     "join | Zoe\u{308} | alto",
   ]
-  expect last_row(lines) == "  yes  alto  Zo\u{eb}  attended 2 of 2"
+  with_tool(() => {
+    expect last_row(list_of(on_one_day(lines))) == "  yes  alto  Zo\u{eb}  attended 2 of 2"
+  })
 }
 
-test "a no-break space in a title doesn't hide an absence" {
+test "a no-break space in a title doesn't hide an absence" with scenarios {
   lines = [
     "join | Ann | alto",
     "rehearsal | all | Ave verum | P",
     "rehearsal | all | Ave verum | P",
     "rehearsal | all | Ave\u{a0}verum | A",
   ]
-  expect last_row(lines, ["Ave verum"])
-    == "  no  alto  Ann  attended 2 of 3, below 75%; missed 2026-09-07"
+  with_tool(() => {
+    expect last_row(list_of(on_one_day(lines), "--piece 'Ave verum'"))
+      == "  no  alto  Ann  attended 2 of 3, below 75%; missed 2026-09-07"
+  })
 }
 
 // Python has no year 0, so this is a register that only our reader accepts.
@@ -199,25 +185,23 @@ test "whatever damaged register we accept, the old reader reads the same way" (
   cross_check.check(text, Period {}, history.evenings)
 }
 
-test "the register's control characters don't reach the terminal" {
+test "the register's control characters don't reach the terminal" with scenarios {
   text = "2026-09-01|join|A\u{1b}[2J|alto\n2026-09-01|rehearsal|all|B\u{1b}[2J|P"
-  date = Date.parse("2026-09-01") else panic("that's a date")
-  output =
-    each(show_evening(text, date), list_concert(text, Concert { date, since: none, pieces: [] }))
-  expect output.count("\u{fffd}[2J") == 2 and not output.contains("\u{1b}")
+  with_tool(() => {
+    write_file("r", text)
+    output = run_command(each("evening r 2026-09-01", "list r --concert 2026-09-01")).stdout
+    expect output.count("\u{fffd}[2J") == 2 and not output.contains("\u{1b}")
+  })
 }
 
 test "nothing is also rehearsed if --piece names every piece" with scenarios {
+  register_text = """
+    2026-09-01 | join | Ann | soprano
+    2026-09-07 | rehearsal | all | Gloria; Kyrie | P
+    2026-09-14 | rehearsal | all | Gloria | P
+    """
   with_tool(() => {
-    write_file(
-      "r",
-      """
-        2026-09-01 | join | Ann | soprano
-        2026-09-07 | rehearsal | all | Gloria; Kyrie | P
-        2026-09-14 | rehearsal | all | Gloria | P
-        """,
-    )
-    expect run_command("list r --piece Kyrie --piece Gloria") == printed("""
+    expect list_of(register_text, "--piece Kyrie --piece Gloria") == printed("""
       To sing a piece: at least 2 rehearsals of it, and 75% of those called to.
 
       Kyrie: 0 of 1 may sing
@@ -231,25 +215,25 @@ test "nothing is also rehearsed if --piece names every piece" with scenarios {
   })
 }
 
-test "a title that --piece leaves out is named as it was first spelled, and is safe to show" {
+test "a title that --piece leaves out is named as it was first spelled, and is safe to show"
+    with scenarios {
   text = "2026-09-07|rehearsal|all|Glorai; B\u{1b}[2J|\n2026-09-14|rehearsal|all|Gloria; GLORAI|"
-  list = list_concert(text, Concert { date: none, since: none, pieces: ["gloria"] })
-  expect list.contains("\n\nAlso rehearsed: Glorai; B\u{fffd}[2J\n\nChecked 2 evenings")
+  with_tool(() => {
+    list = list_of(text, "--piece gloria").stdout
+    expect list.contains("\n\nAlso rehearsed: Glorai; B\u{fffd}[2J\n\nChecked 2 evenings")
+  })
 }
 
 test "a rehearsal that may repeat one above it is pointed out, and both count" with scenarios {
+  register_text = """
+    2026-09-01 | join | Ann | soprano
+    2026-09-01 | join | Bea | alto
+    2026-09-07 | rehearsal | all | Gloria | PA
+    2026-09-07 | rehearsal | all | Gloria | PP
+    2026-09-07 | rehearsal | alto | Kyrie; GLORIA | AP
+    """
   with_tool(() => {
-    write_file(
-      "r",
-      """
-        2026-09-01 | join | Ann | soprano
-        2026-09-01 | join | Bea | alto
-        2026-09-07 | rehearsal | all | Gloria | PA
-        2026-09-07 | rehearsal | all | Gloria | PP
-        2026-09-07 | rehearsal | alto | Kyrie; GLORIA | AP
-        """,
-    )
-    expect run_command("list r") == printed("""
+    expect list_of(register_text) == printed("""
       To sing a piece: at least 2 rehearsals of it, and 75% of those called to.
 
       Gloria: 1 of 2 may sing
@@ -270,21 +254,18 @@ test "a rehearsal that may repeat one above it is pointed out, and both count" w
 }
 
 test "another section's, another day's or a miscounted rehearsal is no repeat" with scenarios {
+  register_text = """
+    2026-09-01 | join | Ann | soprano
+    2026-09-01 | join | Dev | bass
+    2026-09-07 | rehearsal | all | Gloria | P
+    2026-09-07 | rehearsal | soprano, alto | Gloria | PA
+    2026-09-07 | rehearsal | tenor, bass | Gloria | AP
+    2026-09-07 | rehearsal | all | Kyrie | PA
+    2026-09-07 | rehearsal | all | Kyrie | PAP
+    2026-09-08 | rehearsal | all | Kyrie | PA
+    """
   with_tool(() => {
-    write_file(
-      "r",
-      """
-        2026-09-01 | join | Ann | soprano
-        2026-09-01 | join | Dev | bass
-        2026-09-07 | rehearsal | all | Gloria | P
-        2026-09-07 | rehearsal | soprano, alto | Gloria | PA
-        2026-09-07 | rehearsal | tenor, bass | Gloria | AP
-        2026-09-07 | rehearsal | all | Kyrie | PA
-        2026-09-07 | rehearsal | all | Kyrie | PAP
-        2026-09-08 | rehearsal | all | Kyrie | PA
-        """,
-    )
-    expect run_command("list r --minimum 1") == printed("""
+    expect list_of(register_text, "--minimum 1") == printed("""
       To sing a piece: at least 1 rehearsal of it, and 75% of those called to.
 
       Gloria: 2 of 2 may sing
@@ -306,22 +287,19 @@ test "another section's, another day's or a miscounted rehearsal is no repeat" w
 
 test "the notes keep to the dates, and a repeat is pointed out whatever --piece says"
     with scenarios {
+  register_text = """
+    2026-09-01 | join | Ann | soprano
+    2026-09-02 | rehearsal | all | Sanctus | P
+    2026-09-07 | rehearsal | all | Gloria; Kyrie | P
+    2026-09-14 | rehearsal | all | Glorai; KYRIE | A
+    2026-09-21 | rehearsal | all | Gloria | P
+    2026-09-21 | rehearsal | all | Kyrie | P
+    2026-09-21 | rehearsal | all | Kyrie | P
+    2026-09-28 | rehearsal | all | Ave verum | PP
+    2026-10-05 | rehearsal | all | Credo | P
+    """
   with_tool(() => {
-    write_file(
-      "r",
-      """
-        2026-09-01 | join | Ann | soprano
-        2026-09-02 | rehearsal | all | Sanctus | P
-        2026-09-07 | rehearsal | all | Gloria; Kyrie | P
-        2026-09-14 | rehearsal | all | Glorai; KYRIE | A
-        2026-09-21 | rehearsal | all | Gloria | P
-        2026-09-21 | rehearsal | all | Kyrie | P
-        2026-09-21 | rehearsal | all | Kyrie | P
-        2026-09-28 | rehearsal | all | Ave verum | PP
-        2026-10-05 | rehearsal | all | Credo | P
-        """,
-    )
-    expect run_command("list r --piece gloria --since 2026-09-07 --concert 2026-09-30")
+    expect list_of(register_text, "--piece gloria --since 2026-09-07 --concert 2026-09-30")
       == printed("""
         To sing a piece: at least 2 rehearsals of it, and 75% of those called to.
 
@@ -345,20 +323,17 @@ test "the notes keep to the dates, and a repeat is pointed out whatever --piece 
 }
 
 test "a join that brings a former singer back names the line where they last left" with scenarios {
+  register_text = """
+    2026-09-01 | join | Sam Lee | soprano
+    2026-09-07 | rehearsal | all | Gloria | P
+    2026-09-08 | leave | Sam Lee
+    2026-09-10 | join | Sam Lee | soprano
+    2026-09-14 | rehearsal | all | Gloria | P
+    2026-09-15 | leave | Sam Lee
+    2026-09-20 | join | Sam Lee | bass
+    """
   with_tool(() => {
-    write_file(
-      "r",
-      """
-        2026-09-01 | join | Sam Lee | soprano
-        2026-09-07 | rehearsal | all | Gloria | P
-        2026-09-08 | leave | Sam Lee
-        2026-09-10 | join | Sam Lee | soprano
-        2026-09-14 | rehearsal | all | Gloria | P
-        2026-09-15 | leave | Sam Lee
-        2026-09-20 | join | Sam Lee | bass
-        """,
-    )
-    expect run_command("list r") == printed("""
+    expect list_of(register_text) == printed("""
       To sing a piece: at least 2 rehearsals of it, and 75% of those called to.
 
       Gloria: 1 of 1 may sing
@@ -375,23 +350,20 @@ test "a join that brings a former singer back names the line where they last lef
 
 test "a newcomer under a name that was used is pointed out, in order among the repeats"
     with scenarios {
+  register_text = """
+    2026-09-01 | join | Ann Lee | soprano
+    2026-09-01 | join | Bea Ortiz | alto
+    2026-09-07 | rehearsal | all | Gloria | PP
+    2026-09-08 | leave | Ann Lee
+    2026-09-08 | rename | Bea Ortiz | Bea Park
+    2026-09-09 | leave | Bea Park
+    2026-09-10 | join | ann  lee | soprano
+    2026-09-14 | rehearsal | all | Gloria | P
+    2026-09-14 | rehearsal | all | Gloria | P
+    2026-09-15 | join | Bea Ortiz | alto
+    """
   with_tool(() => {
-    write_file(
-      "r",
-      """
-        2026-09-01 | join | Ann Lee | soprano
-        2026-09-01 | join | Bea Ortiz | alto
-        2026-09-07 | rehearsal | all | Gloria | PP
-        2026-09-08 | leave | Ann Lee
-        2026-09-08 | rename | Bea Ortiz | Bea Park
-        2026-09-09 | leave | Bea Park
-        2026-09-10 | join | ann  lee | soprano
-        2026-09-14 | rehearsal | all | Gloria | P
-        2026-09-14 | rehearsal | all | Gloria | P
-        2026-09-15 | join | Bea Ortiz | alto
-        """,
-    )
-    expect run_command("list r") == printed("""
+    expect list_of(register_text) == printed("""
       To sing a piece: at least 2 rehearsals of it, and 75% of those called to.
 
       Gloria: 1 of 2 may sing
@@ -409,24 +381,21 @@ test "a newcomer under a name that was used is pointed out, in order among the r
 }
 
 test "only a join in the dates gets a note, though the name was used before them" with scenarios {
+  register_text = """
+    2026-01-05 | join | Ann | soprano
+    2026-01-05 | join | Cy | tenor
+    2026-01-12 | rehearsal | all | Gloria | PP
+    2026-01-12 | rehearsal | all | Gloria | PP
+    2026-02-01 | leave | Ann
+    2026-02-01 | leave | Cy
+    2026-08-31 | join | Ann | soprano
+    2026-09-01 | join | CY | tenor
+    2026-09-07 | rehearsal | all | Gloria | PP
+    2026-09-08 | leave | CY
+    2026-10-01 | join | Cy | tenor
+    """
   with_tool(() => {
-    write_file(
-      "r",
-      """
-        2026-01-05 | join | Ann | soprano
-        2026-01-05 | join | Cy | tenor
-        2026-01-12 | rehearsal | all | Gloria | PP
-        2026-01-12 | rehearsal | all | Gloria | PP
-        2026-02-01 | leave | Ann
-        2026-02-01 | leave | Cy
-        2026-08-31 | join | Ann | soprano
-        2026-09-01 | join | CY | tenor
-        2026-09-07 | rehearsal | all | Gloria | PP
-        2026-09-08 | leave | CY
-        2026-10-01 | join | Cy | tenor
-        """,
-    )
-    expect run_command("list r --since 2026-09-01 --concert 2026-09-30") == printed("""
+    expect list_of(register_text, "--since 2026-09-01 --concert 2026-09-30") == printed("""
       To sing a piece: at least 2 rehearsals of it, and 75% of those called to.
 
       Gloria: 0 of 1 may sing
@@ -443,12 +412,13 @@ test "only a join in the dates gets a note, though the name was used before them
   })
 }
 
-test "a name in a note is tidied and safe to show" {
+test "a name in a note is tidied and safe to show" with scenarios {
   lines = ["join|A \u{1b}[2J|alto", "rehearsal|all|Gloria|P", "leave|A \u{1b}[2J"]
   rejoin = "join|{each("A", "a")}\u{a0}\u{1b}[2J|bass"
-  text = lines.map(line => "2026-09-07|{line}\n").join("") + "2026-09-07|{rejoin}"
-  list = list_concert(text, Concert { date: none, since: none, pieces: [] })
-  expect list.contains(" \u{fffd}[2J is taken for") and not list.contains("\u{1b}")
+  with_tool(() => {
+    list = list_of(on_one_day(lines) + on_one_day([rejoin])).stdout
+    expect list.contains(" \u{fffd}[2J is taken for") and not list.contains("\u{1b}")
+  })
 }
 
 // Returns the bytes that it takes to list one piece, from an evening with this many pieces and
@@ -474,12 +444,6 @@ test "more pieces on an evening take no more memory in a large choir than in a s
   in_small = bytes_to_list(51, 1, has_rulings) - bytes_to_list(1, 1, has_rulings)
   in_large = bytes_to_list(51, 201, has_rulings) - bytes_to_list(1, 201, has_rulings)
   expect in_large - in_small < 50 * 200 / 2
-}
-
-fn list_with(register_text: Str, rulings_text: Str, options: Str = "") -> CommandResult {
-  write_file("r", register_text)
-  write_file("u", rulings_text)
-  run_command("list r --rulings u {options}")
 }
 
 test "rulings that can't be read are refused, and an empty file changes nothing" with scenarios {
@@ -566,10 +530,11 @@ test "a piece's last limits replace the options, and show in its heading" with s
   })
 }
 
-test "the title in a ruling that wasn't used is tidied and safe to show" {
-  concert = Concert { date: none, since: none, pieces: [] }
-  list = list_concert(autumn.utf8_lossy(), concert, "2026-09-07|limits|A\u{a0} b\u{1b}[2J|1|0")
-  expect list.contains("\n  2026-09-07 (line 1): no rehearsal of A b\u{fffd}[2J\n\nChecked")
+test "the title in a ruling that wasn't used is tidied and safe to show" with scenarios {
+  with_tool(() => {
+    list = list_with(autumn.utf8_lossy(), "2026-09-07|limits|A\u{a0} b\u{1b}[2J|1|0").stdout
+    expect list.contains("\n  2026-09-07 (line 1): no rehearsal of A b\u{fffd}[2J\n\nChecked")
+  })
 }
 
 test "an excuse takes its days' absences out of the count, for every piece" with scenarios {
@@ -612,19 +577,13 @@ test "an excuse takes its days' absences out of the count, for every piece" with
   })
 }
 
-// Returns the list, if the register's lines and the rulings are all on 2026-09-07.
-fn one_day_list(lines: [Str], decisions: [Str]) -> Text {
-  list_concert(
-    lines.map(line => "2026-09-07 | {line}\n").join(""),
-    Concert { date: none, since: none, pieces: [] },
-    decisions.map(line => "2026-09-07 | {line}\n").join(""),
-  )
-}
-
-test "an evening with no pieces has no absence to excuse" {
+test "an evening with no pieces has no absence to excuse" with scenarios {
   lines = ["join | Ann | alto", "rehearsal | all | Gloria | P", "rehearsal | all | | A"]
-  expect one_day_list(lines, ["excuse | Ann | 0000-01-01 | 9999-12-31"])
-    .contains("(line 1): no absence to excuse\n")
+  excuse = "excuse | Ann | 0000-01-01 | 9999-12-31"
+  with_tool(() => {
+    list = list_with(on_one_day(lines), on_one_day([excuse])).stdout
+    expect list.contains("(line 1): no absence to excuse\n")
+  })
 }
 
 test "a make-up turns one absence from its piece into an attendance" with scenarios {
@@ -891,8 +850,7 @@ test "--dress takes a date, is only for list, and is in the help" with scenarios
 
 test "whoever missed the dress rehearsal may not sing its pieces" with scenarios {
   with_tool(() => {
-    write_file("r", gloria_and_kyrie)
-    expect run_command("list r --dress 2026-10-12") == printed("""
+    expect list_of(gloria_and_kyrie, "--dress 2026-10-12") == printed("""
       To sing a piece: at least 2 rehearsals of it, and 75% of those called to.
       The dress rehearsal on 2026-10-12 is compulsory for its pieces.
       That day has no counted rehearsal of: Kyrie
@@ -991,8 +949,7 @@ test "one of the day's rehearsals of a piece is enough, but not one of another p
     2026-10-12 | rehearsal | all | gloria | PAPA
     """
   with_tool(() => {
-    write_file("r", register_text)
-    expect run_command("list r --dress 2026-10-12 --minimum 1 --percent 0") == printed("""
+    expect list_of(register_text, "--dress 2026-10-12 --minimum 1 --percent 0") == printed("""
       To sing a piece: at least 1 rehearsal of it, and 0% of those called to.
       The dress rehearsal on 2026-10-12 is compulsory for its pieces.
 
@@ -1031,8 +988,7 @@ test "missing the dress rehearsal follows a singer, and a later rehearsal doesn'
     2026-10-14 | rehearsal | all | Gloria | APPP
     """
   with_tool(() => {
-    write_file("r", register_text)
-    expect run_command("list r --dress 2026-10-12 --concert 2026-10-17") == printed("""
+    expect list_of(register_text, "--dress 2026-10-12 --concert 2026-10-17") == printed("""
       To sing a piece: at least 2 rehearsals of it, and 75% of those called to.
       The dress rehearsal on 2026-10-12 is compulsory for its pieces.
 
@@ -1049,8 +1005,7 @@ test "missing the dress rehearsal follows a singer, and a later rehearsal doesn'
 
 test "the dress rehearsal needn't have any of the listed pieces" with scenarios {
   with_tool(() => {
-    write_file("r", gloria_and_kyrie)
-    expect run_command("list r --dress 2026-10-12 --piece Kyrie") == printed("""
+    expect list_of(gloria_and_kyrie, "--dress 2026-10-12 --piece Kyrie") == printed("""
       To sing a piece: at least 2 rehearsals of it, and 75% of those called to.
       The dress rehearsal on 2026-10-12 is compulsory for its pieces.
       That day has no counted rehearsal of: Kyrie
@@ -1084,8 +1039,7 @@ test "nobody misses a dress rehearsal that they weren't in the choir for, or cal
     2026-10-14 | rehearsal | all | Gloria | PPPP
     """
   with_tool(() => {
-    write_file("r", register_text)
-    expect run_command("list r --dress 2026-10-12 --minimum 1 --percent 50") == printed("""
+    expect list_of(register_text, "--dress 2026-10-12 --minimum 1 --percent 50") == printed("""
       To sing a piece: at least 1 rehearsal of it, and 50% of those called to.
       The dress rehearsal on 2026-10-12 is compulsory for its pieces.
 
@@ -1103,32 +1057,39 @@ test "nobody misses a dress rehearsal that they weren't in the choir for, or cal
   })
 }
 
+// Lists with the dress rehearsal on 2026-10-12, and with that day's rehearsals below `above`.
+fn dress_list(above: Str, rehearsals: [Str], options: Str = "") -> CommandResult {
+  dress_day = rehearsals.map(fields => "2026-10-12 | rehearsal | {fields}\n").join("")
+  list_of("{above}\n{dress_day}", "--dress 2026-10-12 {options}")
+}
+
 // Returns the verdict of an alto who has rehearsed enough, if these are the dress day's rehearsals.
-fn verdict_after_dress(rehearsals: [Str]) -> Text {
-  text = "2026-09-01 | join | Ann | alto\n2026-09-07 | rehearsal | all | Gloria | P\n"
-    + rehearsals.map(fields => "2026-10-12 | rehearsal | {fields}\n").join("")
-  dress = Date.parse("2026-10-12") else panic("that's a date")
-  concert = Concert { date: none, since: none, pieces: [], minimum: 1, percent: 0, dress }
-  list = list_concert(text, concert)
-  row = list.lines().first_where(line => line.contains("attended")) else panic("there's a singer")
+fn verdict_after(rehearsals: [Str]) -> Text {
+  above = "2026-09-01 | join | Ann | alto\n2026-09-07 | rehearsal | all | Gloria | P"
+  row = last_row(dress_list(above, rehearsals, "--minimum 1 --percent 0"))
   row.words().first() else panic("it has a verdict")
 }
 
 // Rule 3.
-test "a dress rehearsal with the wrong number of marks neither bars anyone nor lets them off" {
+test "a dress rehearsal with the wrong number of marks neither bars anyone nor lets them off"
+    with scenarios {
   miscounted = "all | Gloria | {each("", "AA", "PP")}"
-  expect verdict_after_dress([miscounted]) == "yes"
-  expect verdict_after_dress([miscounted, "all | Gloria | P"]) == "yes"
-  expect verdict_after_dress([miscounted, "all | Gloria | A"]) == "no"
+  with_tool(() => {
+    expect verdict_after([miscounted]) == "yes"
+    expect verdict_after([miscounted, "all | Gloria | P"]) == "yes"
+    expect verdict_after([miscounted, "all | Gloria | A"]) == "no"
+  })
 }
 
-test "sitting in on another section doesn't stand for the dress rehearsal" {
-  expect verdict_after_dress(["bass | Gloria | P", "alto | Gloria | A"]) == "no"
-  expect verdict_after_dress(["bass | Gloria | A", "alto | Gloria | P"]) == "yes"
+test "sitting in on another section doesn't stand for the dress rehearsal" with scenarios {
+  with_tool(() => {
+    expect verdict_after(["bass | Gloria | P", "alto | Gloria | A"]) == "no"
+    expect verdict_after(["bass | Gloria | A", "alto | Gloria | P"]) == "yes"
+  })
 }
 
-test "a dress rehearsal with no pieces bars nobody" {
-  expect verdict_after_dress(["all | | A"]) == "yes"
+test "a dress rehearsal with no pieces bars nobody" with scenarios {
+  with_tool(() => { expect verdict_after(["all | | A"]) == "yes" })
 }
 
 test "README.md's example of a dress rehearsal" with scenarios {
@@ -1154,15 +1115,6 @@ test "README.md's example of a dress rehearsal" with scenarios {
   })
 }
 
-// The list is a yes for both, unless the lines that a test adds say otherwise.
-const three_glorias = """
-  2026-09-01 | join | Ann | soprano
-  2026-09-01 | join | Bea | alto
-  2026-09-07 | rehearsal | all | Gloria | PP
-  2026-09-14 | rehearsal | all | Gloria | PP
-  2026-09-21 | rehearsal | all | Gloria | PP
-  """
-
 fn expect_given_twice(answer: CommandResult, option: Str) {
   expect answer == refused(2, "{option} was given twice (see --help)")
 }
@@ -1174,8 +1126,7 @@ test "a second --dress doesn't replace the first" with scenarios {
     2026-10-13 | rehearsal | all | Kyrie | PP
     """
   with_tool(() => {
-    write_file("r", register_text)
-    expect_given_twice(run_command("list r --dress 2026-10-12 --dress 2026-10-13"), "--dress")
+    expect_given_twice(list_of(register_text, "--dress 2026-10-12 --dress 2026-10-13"), "--dress")
   })
 }
 
@@ -1215,21 +1166,24 @@ test "only --piece can be given twice, even with the same value" with scenarios 
 
 test "a dress rehearsal with the wrong number of marks is no counted rehearsal" with scenarios {
   with_tool(() => {
-    write_file("r", "{three_glorias}\n2026-10-12 | rehearsal | all | Gloria | PAP")
-    expect run_command("list r --dress 2026-10-12") == printed("""
-      To sing a piece: at least 2 rehearsals of it, and 75% of those called to.
-      The dress rehearsal on 2026-10-12 is compulsory for its pieces.
-      That day has no counted rehearsal of: Gloria
+    expect list_of(
+      "{three_glorias}\n2026-10-12 | rehearsal | all | Gloria | PAP",
+      "--dress 2026-10-12",
+    )
+      == printed("""
+        To sing a piece: at least 2 rehearsals of it, and 75% of those called to.
+        The dress rehearsal on 2026-10-12 is compulsory for its pieces.
+        That day has no counted rehearsal of: Gloria
 
-      Gloria: 2 of 2 may sing
-        yes  soprano  Ann  attended 3 of 3
-        yes  alto     Bea  attended 3 of 3
+        Gloria: 2 of 2 may sing
+          yes  soprano  Ann  attended 3 of 3
+          yes  alto     Bea  attended 3 of 3
 
-      Not counted for or against anyone:
-        2026-10-12 (line 6): 3 marks for 2 singers
+        Not counted for or against anyone:
+          2026-10-12 (line 6): 3 marks for 2 singers
 
-      Checked 4 evenings against the old reader.
-      """)
+        Checked 4 evenings against the old reader.
+        """)
   })
 }
 
@@ -1244,8 +1198,7 @@ test "the listed pieces that the dress rehearsal lacks are named as their headin
     2026-10-12 | rehearsal | all | Glorai; KYRIE | PA
     """
   with_tool(() => {
-    write_file("r", register_text)
-    expect run_command("list r --dress 2026-10-12 --piece sanctus --piece Kyrie --piece gloria")
+    expect list_of(register_text, "--dress 2026-10-12 --piece sanctus --piece Kyrie --piece gloria")
       == printed("""
         To sing a piece: at least 2 rehearsals of it, and 75% of those called to.
         The dress rehearsal on 2026-10-12 is compulsory for its pieces.
@@ -1270,23 +1223,26 @@ test "the listed pieces that the dress rehearsal lacks are named as their headin
   })
 }
 
-// Returns the line below the one about the dress rehearsal, if these are that day's rehearsals.
-fn line_below_dress(rehearsals: [Str], pieces: [Text] = []) -> Text {
-  text = three_glorias + rehearsals.map(fields => "\n2026-10-12 | rehearsal | {fields}").join("")
-  dress = Date.parse("2026-10-12") else panic("that's a date")
-  list_concert(text, Concert { date: none, since: none, pieces, dress }).lines()[2]
-}
-
-test "a piece that the dress rehearsal lacks is named once, and is safe to show" {
+// In this test and the next, line 2 is the one below the line about the dress rehearsal.
+test "a piece that the dress rehearsal lacks is named once, and is safe to show" with scenarios {
   lacks = "That day has no counted rehearsal of:"
-  expect line_below_dress(["all | | PA"], ["gloria", "GLORIA"]) == "{lacks} Gloria"
-  expect line_below_dress(["all | B\u{1b}[2J | P"]) == "{lacks} Gloria; B\u{fffd}[2J"
+  with_tool(() => {
+    expect dress_list(three_glorias, ["all | | PA"], "--piece gloria --piece GLORIA").stdout
+        .lines()[2]
+      == "{lacks} Gloria"
+    expect dress_list(three_glorias, ["all | B\u{1b}[2J | P"]).stdout.lines()[2]
+      == "{lacks} Gloria; B\u{fffd}[2J"
+  })
 }
 
-test "one counted rehearsal on the dress day is enough, even if it's one section's" {
+test "one counted rehearsal on the dress day is enough, even if it's one section's" with scenarios {
   counted = "{each("all", "soprano", "bass")} | GLORIA | PA"
-  expect line_below_dress([counted]) == ""
-  expect line_below_dress(["all | Gloria | P", counted, "all | Gloria | PPP"]) == ""
+  with_tool(() => {
+    expect dress_list(three_glorias, [counted]).stdout.lines()[2] == ""
+    expect dress_list(three_glorias, ["all | Gloria | P", counted, "all | Gloria | PPP"]).stdout
+        .lines()[2]
+      == ""
+  })
 }
 
 test "a make-up that may repeat one above it is pointed out, and both count" with scenarios {
@@ -1346,8 +1302,7 @@ test "a rehearsal whose year is mistyped stays ignored, but doesn't vanish" with
     2062-10-05 | rehearsal | all | Gloria | PA
     """
   with_tool(() => {
-    write_file("r", register_text)
-    expect run_command("list r --concert 2026-10-17") == printed("""
+    expect list_of(register_text, "--concert 2026-10-17") == printed("""
       To sing a piece: at least 2 rehearsals of it, and 75% of those called to.
 
       Gloria: 2 of 2 may sing
@@ -1414,14 +1369,17 @@ test "the notes on both files come in order, whatever --piece says" with scenari
   })
 }
 
-test "a file that has only comments and blank lines after the concert has no row" {
-  date = Date.parse("2026-09-21") else panic("that's a date")
-  concert = Concert { date, since: none, pieces: [] }
+test "a file that has only comments and blank lines after the concert has no row" with scenarios {
+  concert = "--concert 2026-09-21"
   text = "{three_glorias}\n\n# 2026-09-28 | leave | Ann\n"
   limits = "2026-09-21 | limits | Gloria | 1 | 0\n\n# Later\n"
-  expect not list_concert(text, concert, limits).contains("Ignored")
-  expect list_concert(text, concert, "{limits}9999-12-31 | limits | Gloria | 9 | 0")
-    .contains("\n\nIgnored after the concert:\n  9999-12-31 (rulings line 4) and below\n\nChecked")
+  with_tool(() => {
+    plain = list_with(text, limits, concert)
+    expect plain.exit_code == 0 and not plain.stdout.contains("Ignored")
+    expect list_with(text, "{limits}9999-12-31 | limits | Gloria | 9 | 0", concert).stdout.contains(
+      "\n\nIgnored after the concert:\n  9999-12-31 (rulings line 4) and below\n\nChecked"
+    )
+  })
 }
 
 test "misspelled limits from before --since are pointed out, but not an earlier season's"
