@@ -1,8 +1,6 @@
 // `--dress`: which day it takes, whom it bars, and the pieces that its day lacks.
 import server/scenarios { CommandResult, run_command, write_file }
-import ./helpers {
-  autumn, last_row, list_of, list_with, on_one_day, printed, refused, three_glorias, with_tool,
-}
+import ./helpers { last_row, list_of, list_with, printed, refused, three_glorias, with_tool }
 
 const gloria_and_kyrie = """
   2026-09-01 | join | Ann | soprano

@@ -1,8 +1,6 @@
 // The notes below the pieces. dress.tests has the one above them.
-import server/scenarios { CommandResult, run_command, write_file }
-import ./helpers {
-  autumn, last_row, list_of, list_with, on_one_day, printed, refused, three_glorias, with_tool,
-}
+import server/scenarios
+import ./helpers { autumn, list_of, list_with, on_one_day, printed, three_glorias, with_tool }
 
 // --- Also rehearsed ---
 

@@ -1,8 +1,6 @@
 // `--rulings`: what the director's rulings do to a list. notes.tests has the notes on them.
-import server/scenarios { CommandResult, run_command, write_file }
-import ./helpers {
-  autumn, last_row, list_of, list_with, on_one_day, printed, refused, three_glorias, with_tool,
-}
+import server/scenarios { run_command, write_file }
+import ./helpers { autumn, list_with, printed, refused, with_tool }
 
 const autumn_rulings: [u8] = embed "../../examples/autumn.rulings"
 
