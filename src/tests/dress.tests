@@ -397,3 +397,38 @@ test "one counted rehearsal on the dress day is enough, even if it's one section
       == ""
   })
 }
+
+test "a piece that's listed twice is named once, and a leave on the concert's day counts"
+    with scenarios {
+  register_text = """
+    2026-09-01 | join | Ann | soprano
+    2026-09-01 | join | Bea | alto
+    2026-09-07 | rehearsal | all | Gloria | PP
+    2026-09-14 | rehearsal | all | Gloria | PP
+    2026-10-12 | rehearsal | all | | AA
+    2026-10-17 | leave | Bea
+    2026-10-18 | leave | Nobody
+    """
+  with_tool(() => {
+    expect list_of(
+      register_text,
+      "--piece Gloria --piece gloria --dress 2026-10-12 --concert 2026-10-17",
+    )
+      == printed("""
+        To sing a piece: at least 2 rehearsals of it, and 75% of those called to.
+        The dress rehearsal on 2026-10-12 is compulsory for its pieces.
+        That day has no counted rehearsal of: Gloria
+
+        Gloria: 1 of 1 may sing
+          yes  soprano  Ann  attended 2 of 2
+
+        Gloria: 1 of 1 may sing
+          yes  soprano  Ann  attended 2 of 2
+
+        Ignored after the concert:
+          2026-10-18 (line 7) and below
+
+        Checked 3 evenings against the old reader.
+        """)
+  })
+}

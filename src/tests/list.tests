@@ -64,6 +64,19 @@ test "a list with nothing in it, or with a senseless rule, is refused" with scen
   })
 }
 
+test "a --piece that was rehearsed only before --since is refused" with scenarios {
+  register_text = """
+    2026-09-01 | join | Ann | soprano
+    2026-09-01 | join | Bea | alto
+    2026-09-07 | rehearsal | all | Gloria; Requiem | PP
+    2026-09-14 | rehearsal | all | Gloria | PP
+    """
+  with_tool(() => {
+    expect list_of(register_text, "--since 2026-09-10 --piece Gloria --piece Requiem")
+      == refused(2, "found no rehearsal of Requiem")
+  })
+}
+
 test "a singer who comes back gets their marks, however the accent is typed" with scenarios {
   lines = [
     "join | Zo\u{eb} | alto",
@@ -87,5 +100,31 @@ test "a no-break space in a title doesn't hide an absence" with scenarios {
   with_tool(() => {
     expect last_row(list_of(on_one_day(lines), "--piece 'Ave verum'"))
       == "  no  alto  Ann  attended 2 of 3, below 75%; missed 2026-09-07"
+  })
+}
+
+test "how a register was typed or saved makes no difference to the list" with scenarios {
+  register_text = [
+    "\u{feff}# Autumn",
+    "2026-09-01|join|Zo\u{eb} Roy|alto",
+    "",
+    "2026-09-07|rehearsal|all|Ave verum; AVE VERUM|P",
+    "2026-09-08|leave|Zoe\u{308}  Roy",
+    "2026-09-14|rehearsal|all|Ave verum|",
+    "2026-09-15|join|Zoe\u{308}\u{a0}Roy|tenor",
+    "2026-09-21|rehearsal|all|Ave\u{a0}ve\u{ad}rum|P",
+  ].join("\r\n")
+  with_tool(() => {
+    expect list_of(register_text, "--piece 'ave verum'") == printed("""
+      To sing a piece: at least 2 rehearsals of it, and 75% of those called to.
+
+      Ave verum: 1 of 1 may sing
+        yes  tenor  Zoë Roy  attended 2 of 2; not in the choir for 1
+
+      Worth checking:
+        2026-09-15 (line 7): Zoë Roy is taken for the singer who left at line 5
+
+      Checked 3 evenings against the old reader.
+      """)
   })
 }

@@ -447,3 +447,44 @@ test "the notes on both files come in order, whatever --piece says" with scenari
         """)
   })
 }
+
+test "of the rulings before --since, only limits are pointed out" with scenarios {
+  register_text = """
+    2026-09-01 | join | Ann | soprano
+    2026-09-01 | join | Bea | alto
+    2026-09-07 | rehearsal | all | Gloria | AA
+    2026-09-14 | rehearsal | all | Gloria | PP
+    2026-09-21 | rehearsal | all | Gloria | AA
+    2026-09-28 | rehearsal | all | Gloria | AA
+    2026-09-29 | rename | Bea | Bea Park
+    """
+  rulings_text = """
+    2026-09-08 | makeup | Ann | Gloria
+    2026-09-08 | makeup | Ann | Gloria
+    2026-09-08 | limits | Glorai | 1 | 0
+    2026-09-29 | makeup | Bea Park | Gloria
+    2026-09-29 | makeup | Bea Park | gloria
+    2026-09-29 | makeup | Bea Park | Gloria
+    2026-09-30 | excuse | Bea Park | 2026-09-21 | 2026-09-28
+    2026-09-30 | excuse | Ann | 2026-09-07 | 2026-09-07
+    """
+  with_tool(() => {
+    expect list_with(register_text, rulings_text, "--since 2026-09-10") == printed("""
+      To sing a piece: at least 2 rehearsals of it, and 75% of those called to.
+
+      Gloria: 1 of 2 may sing
+        no   soprano  Ann       attended 1 of 3, needs at least 2; missed 2026-09-21, 2026-09-28
+        yes  alto     Bea Park  attended 3 of 3; made up 2026-09-21, 2026-09-28
+
+      Worth checking:
+        2026-09-29 (rulings line 5): may repeat rulings line 4, and both count
+
+      Rulings not used:
+        2026-09-08 (line 3): no rehearsal of Glorai
+        2026-09-29 (line 6): no absence to make up
+        2026-09-30 (line 8): no absence to excuse
+
+      Checked 3 evenings against the old reader.
+      """)
+  })
+}

@@ -198,6 +198,49 @@ test "a piece's last limits replace the options, and show in its heading" with s
   })
 }
 
+test "two absences on a day share an excuse but not a make-up, and a miscount is no mark"
+    with scenarios {
+  register_text = """
+    2026-09-01 | join | Ann | soprano
+    2026-09-01 | join | Bea | alto
+    2026-09-07 | rehearsal | all | Gloria | PP
+    2026-09-14 | rehearsal | all | Gloria | AA
+    2026-09-14 | rehearsal | all | Gloria | AA
+    2026-09-21 | rehearsal | all | Sanctus | PPP
+    """
+  rulings_text = """
+    2026-09-22 | excuse | Ann | 2026-09-14 | 2026-09-14
+    2026-09-22 | makeup | Ann | Gloria
+    2026-09-22 | makeup | Bea | Gloria
+    2026-09-22 | allow | Bea | Sanctus
+    2026-09-22 | limits | Sanctus | 1 | 0
+    """
+  with_tool(() => {
+    expect list_with(register_text, rulings_text) == printed("""
+      To sing a piece: at least 2 rehearsals of it, and 75% of those called to.
+
+      Gloria: 1 of 2 may sing
+        yes  soprano  Ann  attended 2 of 2; made up 2026-09-14; excused 2026-09-14
+        no   alto     Bea  attended 2 of 3, below 75%; missed 2026-09-14; made up 2026-09-14
+
+      Sanctus: 0 of 2 may sing (at least 1 rehearsal, and 0%)
+        no  soprano  Ann  attended 0 of 0, needs at least 1
+        no  alto     Bea  attended 0 of 0, needs at least 1
+
+      Not counted for or against anyone:
+        2026-09-21 (line 6): 3 marks for 2 singers
+
+      Worth checking:
+        2026-09-14 (line 5): may repeat line 4, and both count
+
+      Rulings not used:
+        2026-09-22 (line 4): no mark of present
+
+      Checked 4 evenings against the old reader.
+      """)
+  })
+}
+
 // --- Whom and when they apply to ---
 
 test "a ruling follows its singer through a new name, a new section and time away" with scenarios {
@@ -351,5 +394,19 @@ test "a ruling after --concert still has to be well formed" with scenarios {
   with_tool(() => {
     expect list_with(register_text, rulings_text, "--concert 2026-09-30")
       == refused(1, "rulings line 2: the first day is after the last")
+  })
+}
+
+test "a mistake in the register is named before one in the rulings" with scenarios {
+  register_text = """
+    2026-09-01 | join | Ann | soprano
+    2026-09-01 | join | Bea | alto
+    2026-09-07 | rehearsal | all | Gloria | PA
+    2026-09-08 | move | Bea | alto
+    """
+  rulings_text = "2026-09-09 | limits | Gloria | 1 | 50%\n"
+  with_tool(() => {
+    expect list_with(register_text, rulings_text)
+      == refused(1, "line 4: that singer is already in that section")
   })
 }
