@@ -35,6 +35,12 @@ Request = namedtuple("Request", "since concert titles minimum percent has_ruling
 # `person` is None for limits, and `title` for an excuse. `pair` is the two days or the two limits.
 Ruling = namedtuple("Ruling", "line date kind person title pair")
 
+# A person, with the name and the section that they have on the list.
+Singer = namedtuple("Singer", "person name section")
+
+# What differs between choirs, besides their history. `variant_for` explains each field.
+Variant = namedtuple("Variant", "has_concert register_goes_on dress_has_rulings doubtful_dress_has_rulings")
+
 
 class Person:
     def __init__(self, name):
@@ -84,6 +90,7 @@ class Choir:
         self.date = datetime.date(1990, 1, 1)
         self.lines, self.people, self.evenings = [], [], []
         self.join_notes = []  # A (line, date, text) for each join that's worth checking.
+        self.listed_singers = None  # `end_season` sets this.
         self.director = Director(random.Random(str(rng.getstate())), pieces)
 
     def members(self):
@@ -170,84 +177,9 @@ class Choir:
             self.rng.choice([self.change, self.rehearse])()
         self.rehearse()
 
-    def row(self, person, piece, evening_count, request):
-        minimum, percent = request.minimum, request.percent
-        record = [(date, what) for date, what in person.record[piece] if is_since(date, request)]
-        present, not_called = (dates_of(person, piece, what, request) for what in ["present", "not called"])
-        missed, made_up, excused, _ = settle(person, piece, request)
-        came = present + made_up
-        objection = ""
-        if len(came) < minimum:
-            objection = f", needs at least {minimum}"
-        elif Fraction(len(came), len(came + missed)) < Fraction(percent, 100):
-            objection = f", below {percent}%"
-        at_dress = {what for date, what in record if date == request.dress}
-        if "absent" in at_dress and "present" not in at_dress:
-            objection += ", missed the dress rehearsal"
-        is_allowed = objection and present and grants(person, "allow", piece, request)
-        row = f"{'no' if objection and not is_allowed else 'yes'} {person.section} {person.name}"
-        row += f" attended {len(came)} of {len(came + missed)}{objection}"
-        if is_allowed:
-            row += ", but allowed"
-        for label, dates in [("missed", missed), ("made up", made_up), ("excused", excused)]:
-            if dates:
-                row += f"; {label} {', '.join(map(str, dates))}"
-        if away := evening_count - len(record):
-            row += f"; not in the choir for {away}"
-        return row + (f"; not called to {len(not_called)}" if not_called else "")
-
-    def expected_list(self, request):
-        """Returns the exit code and the lines that `list` should give, if the concert is today."""
-        evenings = [evening for evening in self.evenings if is_since(evening.date, request)]
-        if dress := request.dress:
-            if not is_since(dress, request) or (request.concert and dress > request.concert):
-                return 2, [f"choir: the dress rehearsal on {dress} is before --since or after --concert"]
-            if dress not in [evening.date for evening in evenings]:
-                return 2, [f"choir: there's no rehearsal on {dress} to be the dress rehearsal"]
-        spelling, counted = {}, Counter()
-        for evening in evenings:
-            for title in evening.titles:
-                spelling.setdefault(title.lower(), title)
-            if not evening.miscount:
-                counted.update({title.lower() for title in evening.titles})
-        for title in request.titles:
-            if title.lower() not in spelling:
-                return 2, [f"choir: found no rehearsal of {title}"]
-        if not spelling:
-            return 2, ["choir: found no rehearsal of any piece"]
-
-        needed = plural(request.minimum, "rehearsal")
-        lines = [f"To sing a piece: at least {needed} of it, and {request.percent}% of those called to."]
-        listed = [title.lower() for title in request.titles] or spelling
-        if dress:
-            lines.append(f"The dress rehearsal on {dress} is compulsory for its pieces.")
-            that_day = {title.lower() for e in evenings if e.date == dress and not e.miscount for title in e.titles}
-            if lacking := [spelling[piece] for piece in dict.fromkeys(listed) if piece not in that_day]:
-                lines.append(f"That day has no counted rehearsal of: {'; '.join(lacking)}")
-        rulings = self.director.rulings if request.has_rulings else []
-        limits = {ruling.title.lower(): ruling.pair for ruling in rulings if ruling.kind == "limits"}
-        for piece in listed:
-            minimum, percent = limits.get(piece, (request.minimum, request.percent))
-            own = request._replace(minimum=minimum, percent=percent)
-            rows = [self.row(person, piece, counted[piece], own) for person in self.members()]
-            eligible = sum(row.startswith("yes") for row in rows)
-            shown = f" (at least {plural(minimum, 'rehearsal')}, and {percent}%)" if piece in limits else ""
-            lines += ["", f"{spelling[piece]}: {eligible} of {len(rows)} may sing{shown}", *rows]
-        asked = {title.lower() for title in request.titles}
-        if asked and (others := [title for piece, title in spelling.items() if piece not in asked]):
-            lines += ["", f"Also rehearsed: {'; '.join(others)}"]
-        if spoiled := [f"{e.date} (line {e.line}): {e.miscount}" for e in evenings if e.miscount]:
-            lines += ["", "Not counted for or against anyone:", *spoiled]
-        joins = [(line, date, text) for line, date, text in self.join_notes if is_since(date, request)]
-        notes = [f"{date} (line {line}): {text}" for line, date, text in sorted([*repeats(evenings), *joins])]
-        if notes := [*notes, *repeated_makeups(rulings, request)]:
-            lines += ["", "Worth checking:", *notes]
-        ever = {title.lower() for evening in self.evenings for title in evening.titles}
-        lacks = [(r, lack(r, spelling if is_since(r.date, request) else ever, request))
-                 for r in rulings if is_since(r.date, request) or r.kind == "limits"]
-        if not_used := [f"{r.date} (line {r.line}): {text}" for r, text in lacks if text]:
-            lines += ["", "Rulings not used:", *not_used]
-        return 0, lines + ["", f"Checked {plural(len(evenings), 'evening')} against the old reader."]
+    def end_season(self):
+        """Lists will be for today's roster, whatever is written later."""
+        self.listed_singers = [Singer(person, person.name, person.section) for person in self.members()]
 
     def expected_evening(self, date):
         lines = [line for e in self.evenings if e.date == date for line in ["", *e.shown]]
@@ -257,20 +189,143 @@ class Choir:
         return self.rng.choice(self.evenings).date + datetime.timedelta(self.rng.choice([-1, 0, 0, 1]))
 
 
+class ListModel:
+    """What `list` should give for one request. Each paragraph is a list of lines, and may be empty."""
+
+    def __init__(self, choir, request):
+        self.choir, self.request = choir, request
+        self.evenings = [evening for evening in choir.evenings if is_in_dates(evening.date, request)]
+        self.all_rulings = choir.director.rulings if request.has_rulings else []
+        self.rulings = [ruling for ruling in self.all_rulings if not is_after_concert(ruling.date, request)]
+        self.limits = {ruling.title.lower(): ruling.pair for ruling in self.rulings if ruling.kind == "limits"}
+        self.spelling, self.counted = {}, Counter()  # These go by a piece's title in lower case.
+        for evening in self.evenings:
+            for title in evening.titles:
+                self.spelling.setdefault(title.lower(), title)
+            if not evening.miscount:
+                self.counted.update({title.lower() for title in evening.titles})
+        self.listed = [title.lower() for title in request.titles] or list(self.spelling)
+
+    def expected(self):
+        """Returns the exit code and the lines."""
+        if message := self.refusal():
+            return 2, [f"choir: {message}"]
+        paragraphs = [
+            self.introduction(),
+            *map(self.piece_list, self.listed),
+            self.also_rehearsed(),
+            headed("Not counted for or against anyone:", self.not_counted()),
+            headed("Worth checking:", self.worth_checking()),
+            headed("Rulings not used:", self.not_used()),
+            headed("Ignored after the concert:", self.ignored()),
+            [f"Checked {plural(len(self.evenings), 'evening')} against the old reader."],
+        ]
+        return 0, [line for paragraph in paragraphs if paragraph for line in ["", *paragraph]][1:]
+
+    def refusal(self):
+        if dress := self.request.dress:
+            if not is_in_dates(dress, self.request):
+                return f"the dress rehearsal on {dress} is before --since or after --concert"
+            if dress not in [evening.date for evening in self.evenings]:
+                return f"there's no rehearsal on {dress} to be the dress rehearsal"
+        for title in self.request.titles:
+            if title.lower() not in self.spelling:
+                return f"found no rehearsal of {title}"
+        return None if self.spelling else "found no rehearsal of any piece"
+
+    def introduction(self):
+        needed = plural(self.request.minimum, "rehearsal")
+        lines = [f"To sing a piece: at least {needed} of it, and {self.request.percent}% of those called to."]
+        if dress := self.request.dress:
+            lines.append(f"The dress rehearsal on {dress} is compulsory for its pieces.")
+            that_day = {t.lower() for e in self.evenings if e.date == dress and not e.miscount for t in e.titles}
+            if lacking := [self.spelling[piece] for piece in dict.fromkeys(self.listed) if piece not in that_day]:
+                lines.append(f"That day has no counted rehearsal of: {'; '.join(lacking)}")
+        return lines
+
+    def piece_list(self, piece):
+        minimum, percent = self.limits.get(piece, (self.request.minimum, self.request.percent))
+        own = self.request._replace(minimum=minimum, percent=percent)
+        rows = [expected_row(singer, piece, self.counted[piece], own) for singer in self.choir.listed_singers]
+        eligible = sum(row.startswith("yes") for row in rows)
+        shown = f" (at least {plural(minimum, 'rehearsal')}, and {percent}%)" if piece in self.limits else ""
+        return [f"{self.spelling[piece]}: {eligible} of {len(rows)} may sing{shown}", *rows]
+
+    def also_rehearsed(self):
+        others = [title for piece, title in self.spelling.items() if piece not in self.listed]
+        return [f"Also rehearsed: {'; '.join(others)}"] if others else []
+
+    def not_counted(self):
+        return [f"{e.date} (line {e.line}): {e.miscount}" for e in self.evenings if e.miscount]
+
+    def worth_checking(self):
+        joins = [(line, date, text) for line, date, text in self.choir.join_notes if is_in_dates(date, self.request)]
+        rows = [f"{date} (line {line}): {text}" for line, date, text in sorted([*repeats(self.evenings), *joins])]
+        return [*rows, *repeated_makeups(self.rulings, self.request)]
+
+    def not_used(self):
+        request = self.request
+        ever = {t.lower() for e in self.choir.evenings if not is_after_concert(e.date, request) for t in e.titles}
+        lacks = [(r, lack(r, self.spelling if is_in_dates(r.date, request) else ever, request))
+                 for r in self.rulings if is_in_dates(r.date, request) or r.kind == "limits"]
+        return [f"{r.date} (line {r.line}): {text}" for r, text in lacks if text]
+
+    def ignored(self):
+        entries = [(datetime.date.fromisoformat(text[:10]), line) for line, text in enumerate(self.choir.lines, 1)]
+        rulings = [(ruling.date, ruling.line) for ruling in self.all_rulings]
+        rows = []
+        for label, lines in [("line", entries), ("rulings line", rulings)]:
+            later = [f"{date} ({label} {line}) and below" for date, line in lines if is_after_concert(date, self.request)]
+            rows += later[:1]
+        return rows
+
+
+def headed(heading, rows):
+    return [heading, *rows] if rows else []
+
+
+def expected_row(singer, piece, evening_count, request):
+    person, minimum, percent = singer.person, request.minimum, request.percent
+    record = [(date, what) for date, what in person.record[piece] if is_in_dates(date, request)]
+    present, not_called = (dates_of(person, piece, what, request) for what in ["present", "not called"])
+    missed, made_up, excused, _ = settle(person, piece, request)
+    came = present + made_up
+    objection = ""
+    if len(came) < minimum:
+        objection = f", needs at least {minimum}"
+    elif Fraction(len(came), len(came + missed)) < Fraction(percent, 100):
+        objection = f", below {percent}%"
+    at_dress = {what for date, what in record if date == request.dress}
+    if "absent" in at_dress and "present" not in at_dress:
+        objection += ", missed the dress rehearsal"
+    is_allowed = objection and present and grants(person, "allow", piece, request)
+    row = f"{'no' if objection and not is_allowed else 'yes'} {singer.section} {singer.name}"
+    row += f" attended {len(came)} of {len(came + missed)}{objection}"
+    if is_allowed:
+        row += ", but allowed"
+    for label, dates in [("missed", missed), ("made up", made_up), ("excused", excused)]:
+        if dates:
+            row += f"; {label} {', '.join(map(str, dates))}"
+    if away := evening_count - len(record):
+        row += f"; not in the choir for {away}"
+    return row + (f"; not called to {len(not_called)}" if not_called else "")
+
+
 def dates_of(person, piece, mark, request):
-    return [date for date, what in person.record[piece] if what == mark and is_since(date, request)]
+    return [date for date, what in person.record[piece] if what == mark and is_in_dates(date, request)]
 
 
 def grants(person, kind, piece, request):
-    own = [r for r in person.rulings if r.kind == kind and request.has_rulings]
-    return [r for r in own if kind == "excuse" or (r.title.lower() == piece and is_since(r.date, request))]
+    own = [r for r in person.rulings if r.kind == kind and request.has_rulings and not is_after_concert(r.date, request)]
+    return [r for r in own if kind == "excuse" or (r.title.lower() == piece and is_in_dates(r.date, request))]
 
 
 def settle(person, piece, request):
     """Returns the dates that stay missed, are made up and are excused, and the make-ups left over."""
     missed, made_up, excused, left_over = [], [], [], []
+    excuses = grants(person, "excuse", piece, request)
     for date in dates_of(person, piece, "absent", request):
-        is_excused = any(r.pair[0] <= date <= r.pair[1] for r in grants(person, "excuse", piece, request))
+        is_excused = any(r.pair[0] <= date <= r.pair[1] for r in excuses)
         (excused if is_excused else missed).append(date)
     for makeup in grants(person, "makeup", piece, request) if dates_of(person, piece, "present", request) else []:
         if source := next((dates for dates in [missed, excused] if dates and min(dates) <= makeup.date), None):
@@ -304,7 +359,7 @@ def repeats(evenings):
 
 def repeated_makeups(rulings, request):
     for makeup in rulings:
-        if makeup.kind == "makeup" and is_since(makeup.date, request):
+        if makeup.kind == "makeup" and is_in_dates(makeup.date, request):
             person, piece = makeup.person, makeup.title.lower()
             first = next(r for r in grants(person, "makeup", piece, request) if r.date == makeup.date)
             if first != makeup and takes_an_absence(makeup, request):
@@ -324,8 +379,12 @@ def overlap(a, b):
     )
 
 
-def is_since(date, request):
-    return request.since is None or date >= request.since
+def is_after_concert(date, request):
+    return request.concert is not None and date > request.concert
+
+
+def is_in_dates(date, request):
+    return (request.since is None or date >= request.since) and (request.concert is None or date <= request.concert)
 
 
 def respell(rng, title):
@@ -355,16 +414,6 @@ def list_arguments(rng, request):
     return arguments + [word for title in request.titles for word in ["--piece", retype(rng, title)]]
 
 
-def with_ignored(expected, request, later_entries, later_rulings):
-    """Adds what a list should say of the lines that were written after its concert."""
-    code, lines = expected
-    files = [("line", later_entries), ("rulings line", later_rulings if request.has_rulings else [])]
-    rows = [f"{later[0][0]} ({label} {later[0][1]}) and below" for label, later in files if later]
-    if code or not rows:
-        return expected
-    return code, [*lines[:-1], "Ignored after the concert:", *rows, "", lines[-1]]
-
-
 def check(seed, arguments, expected):
     arguments = [str(argument) for argument in arguments]
     run = subprocess.run([os.environ["PROGRAM"], *arguments], capture_output=True, encoding="utf-8")
@@ -377,39 +426,57 @@ def check(seed, arguments, expected):
         assert got == wanted, f"{case}: got {got!r}, but expected {wanted!r}"
 
 
-def compare(seed, steps, names, pieces, uses_writer):
-    rng = random.Random(seed)
-    choir = Choir(rng, names, pieces, uses_writer)
-    choir.live(steps)
-    concert = choir.date if seed % 4 != 3 else None
-    whole = Request(None, concert, [], rng.randint(1, 3), rng.choice([0, 50, 75, 100]), False, None)
-    titles = [respell(rng, piece) for piece in rng.choices(pieces, k=rng.randint(1, 3))]
-    since = choir.date_near_an_evening()
-    part = rng.choice([{"since": since}, {"titles": titles}, {"since": since, "titles": titles}])
-    choir.pass_days(1 if concert else 3)  # With no concert, rulings may be later than the register.
-    requests = [whole, whole._replace(**part)]
-    requests += [request._replace(has_rulings=True) for request in requests]
+def variant_for(seed):
+    """Takes the variants in turn and not by chance, so that a short run of seeds has each of them."""
+    return Variant(
+        # Three choirs in four are listed with --concert.
+        has_concert=seed % 4 != 3,
+        # After the concert, four registers in five get more lines. Otherwise only the rulings may.
+        register_goes_on=seed % 5 != 1,
+        # Two lists in three have --rulings beside a dress day that has a rehearsal.
+        dress_has_rulings=seed % 3 != 0,
+        # One in two has them beside a dress day that may have none, or be outside the dates.
+        doubtful_dress_has_rulings=seed % 2 == 0,
+    )
 
-    # One dress day always has a rehearsal. The other may have none, or be outside the dates.
+
+def requests_for(choir, seed, variant):
+    """Returns the whole list and a part of it, each plain, with rulings and with a dress rehearsal."""
+    rng = choir.rng
+    concert = choir.date if variant.has_concert else None
+    whole = Request(None, concert, [], rng.randint(1, 3), rng.choice([0, 50, 75, 100]), False, None)
+    titles = [respell(rng, piece) for piece in rng.choices(choir.pieces, k=rng.randint(1, 3))]
+    since = choir.date_near_an_evening()
+    part = whole._replace(**rng.choice([{"since": since}, {"titles": titles}, {"since": since, "titles": titles}]))
+
     days = [evening.date for evening in choir.evenings]
     dress_rng = random.Random(f"dress {seed}")
-    near = dress_rng.choice(days[len(days) // 2:]) + datetime.timedelta(dress_rng.choice([0, 0, 0, 1]))
-    dressed = [whole._replace(dress=dress_rng.choice(days), has_rulings=seed % 3 != 0)]
-    dressed.append(whole._replace(dress=near, has_rulings=seed % 2 == 0, **part))
-    lists = [(request, choir.expected_list(request)) for request in requests + dressed]
-
-    # Of what's written after the concert, only the date and number of each file's first line may show.
-    entry_count, ruling_count = len(choir.lines), len(choir.director.rulings)
-    if concert and seed % 5 != 1:
-        choir.live(5)
-    elif concert:
-        choir.pass_days(2)  # Only the rulings may go on.
-    later_entries = [(text[:10], line) for line, text in enumerate(choir.lines, 1) if line > entry_count]
-    later_rulings = [(ruling.date, ruling.line) for ruling in choir.director.rulings[ruling_count:]]
-    cases = [
-        (list_arguments(rng, request), with_ignored(expected, request, later_entries, later_rulings))
-        for request, expected in lists
+    doubtful_day = dress_rng.choice(days[len(days) // 2:]) + datetime.timedelta(dress_rng.choice([0, 0, 0, 1]))
+    return [
+        whole,
+        part,
+        whole._replace(has_rulings=True),
+        part._replace(has_rulings=True),
+        whole._replace(dress=dress_rng.choice(days), has_rulings=variant.dress_has_rulings),
+        part._replace(dress=doubtful_day, has_rulings=variant.doubtful_dress_has_rulings),
     ]
+
+
+def compare(seed, steps, names, pieces, uses_writer):
+    rng, variant = random.Random(seed), variant_for(seed)
+    choir = Choir(rng, names, pieces, uses_writer)
+    choir.live(steps)
+    choir.end_season()
+    requests = requests_for(choir, seed, variant)
+
+    # What's written from tomorrow is after the concert. With no concert, the later rulings count.
+    if variant.has_concert and variant.register_goes_on:
+        choir.pass_days(1)
+        choir.live(5)
+    else:
+        choir.pass_days(3)
+
+    cases = [(list_arguments(rng, request), ListModel(choir, request).expected()) for request in requests]
     date = choir.date_near_an_evening()
     cases.append((["evening", "register", date], choir.expected_evening(date)))
 
