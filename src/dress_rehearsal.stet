@@ -1,7 +1,7 @@
 // What `--dress` can never do. whole_register.stet proves that the list follows `judgement`, so
 // these hold of the list.
 import time { Date }
-import ./eligibility { Rule }
+import ./eligibility { Limits }
 import ./period { Period }
 import ./register { Entry, Mark }
 import ./rulebook
@@ -40,7 +40,7 @@ pub proof fn it_never_wins_a_place(
   period: Period,
   key: Text,
   name: Text,
-  usual: Rule,
+  usual: Limits,
   day: Date,
 ) {
   spec plain = judgement(entries, written, period, key, name, usual, none)
@@ -62,7 +62,7 @@ pub proof fn it_leaves_other_pieces_alone(
   period: Period,
   key: Text,
   name: Text,
-  usual: Rule,
+  usual: Limits,
   day: Date,
 ) {
   require every at in 0..entries.size { not rehearses(entries, at, day, key) }
@@ -81,7 +81,7 @@ pub proof fn it_spares_those_who_were_not_expected(
   period: Period,
   key: Text,
   name: Text,
-  usual: Rule,
+  usual: Limits,
   day: Date,
 ) {
   require rulebook.all_fit(entries)
@@ -114,7 +114,7 @@ pub proof fn only_an_allowance_lets_a_singer_off(
   period: Period,
   key: Text,
   name: Text,
-  usual: Rule,
+  usual: Limits,
   day: Date,
 ) {
   require period.has(day), is_marked_on(entries, entries.size, day, key, name, :absent)

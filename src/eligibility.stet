@@ -12,7 +12,7 @@ pub type Minimum = Int where it >= 1, "has to be at least 1"
 pub type Percent = Int where 0 <= it <= 100, "has to be from 0 to 100"
 
 // A singer needs `minimum` rehearsals of a piece, and `percent` of those that they were called to.
-pub data Rule { minimum: Minimum, percent: Percent }
+pub data Limits { minimum: Minimum, percent: Percent }
 
 // Whether a singer has rehearsed enough. One who hasn't may still be allowed to sing.
 pub type Verdict = enough | too_few | share_too_low
@@ -42,23 +42,25 @@ pub fn Standing.falls_short(self) -> Bool { @verdict != :enough or @missed_dress
 // `evenings` are those on which the piece was rehearsed.
 pub data Piece { title: Text, evenings: List<Evening> }
 
-fn Rule.verdict(self, attended: Size, missed: Size) -> Verdict {
+fn Limits.verdict(self, attended: Size, missed: Size) -> Verdict {
   if attended < @minimum { return :too_few }
   if attended * 100 < @percent * (attended + missed) { return :share_too_low }
   :enough
 }
 
 // Coming to one more rehearsal, or missing one fewer, never costs a singer their place.
-pub proof fn attending_never_hurts(rule: Rule, worse: (Size, Size), better: (Size, Size)) {
+pub proof fn attending_never_hurts(limits: Limits, worse: (Size, Size), better: (Size, Size)) {
   require better.0 >= worse.0, better.1 <= worse.1
 
-  claim if rule.verdict(worse.0, worse.1) == :enough { rule.verdict(better.0, better.1) == :enough }
+  claim if limits.verdict(worse.0, worse.1) == :enough {
+    limits.verdict(better.0, better.1) == :enough
+  }
 }
 
 pub fn standing(
   piece: Piece,
   singer: Singer,
-  rule: Rule,
+  limits: Limits,
   dress: Date?,
   favours: Favours,
 ) -> Standing {
@@ -69,8 +71,8 @@ pub fn standing(
     if result.tally.attended > 0 { favours.makeups } else { [] },
   )
   claim (result.verdict == :enough)
-    == (result.attended() >= rule.minimum
-      and result.attended() * (100 - rule.percent) >= result.missed() * rule.percent)
+    == (result.attended() >= limits.minimum
+      and result.attended() * (100 - limits.percent) >= result.missed() * limits.percent)
 
   claim result.missed_dress
     == (dress is some(day) and attendance.missed_day(piece.evenings, singer.id, day))
@@ -94,7 +96,7 @@ pub fn standing(
   makeups: [Date] = if has_mark { favours.makeups } else { [] }
   settled = absences.settle(tally.missed, favours.excuses, makeups)
   attended = tally.attended + absences.count(settled, :made_up)
-  verdict = rule.verdict(attended, absences.count(settled, :missed))
+  verdict = limits.verdict(attended, absences.count(settled, :missed))
   missed_dress = dress is some(day) and attendance.missed_day(piece.evenings, singer.id, day)
   may_sing = (verdict == :enough and not missed_dress) or (favours.is_allowed and has_mark)
 

@@ -2,12 +2,12 @@ import ./history { History }
 import ./register
 
 test "the limits are met exactly, with no rounding" {
-  rule = Rule { minimum: 2, percent: 75 }
-  expect rule.verdict(0, 0) == :too_few and rule.verdict(1, 0) == :too_few
-  expect rule.verdict(2, 0) == :enough and rule.verdict(3, 1) == :enough
-  expect rule.verdict(2, 1) == :share_too_low and rule.verdict(749, 250) == :share_too_low
-  expect Rule { minimum: 1, percent: 0 }.verdict(1, 99) == :enough
-  expect Rule { minimum: 1, percent: 100 }.verdict(99, 1) == :share_too_low
+  limits = Limits { minimum: 2, percent: 75 }
+  expect limits.verdict(0, 0) == :too_few and limits.verdict(1, 0) == :too_few
+  expect limits.verdict(2, 0) == :enough and limits.verdict(3, 1) == :enough
+  expect limits.verdict(2, 1) == :share_too_low and limits.verdict(749, 250) == :share_too_low
+  expect Limits { minimum: 1, percent: 0 }.verdict(1, 99) == :enough
+  expect Limits { minimum: 1, percent: 100 }.verdict(99, 1) == :share_too_low
 }
 
 const register_text = """

@@ -4,12 +4,12 @@ part proofs/fairness
 
 import time { Date }
 import ./absences { Absence }
-import ./eligibility { Rule }
+import ./eligibility { Limits }
 import ./period { Period }
 import ./register { Entry }
 import ./ruling_book { Grant, count, is_excused, settled }
 import ./rulings { Ruling }
-import ./whole_register { dates_marked, judgement, missed_dress, rule_for }
+import ./whole_register { dates_marked, judgement, missed_dress, limits_for }
 
 // Rule 4. Whatever the rulings, nobody may sing a piece without a counted mark of present for it.
 pub proof fn nobody_sings_unrehearsed(
@@ -18,7 +18,7 @@ pub proof fn nobody_sings_unrehearsed(
   period: Period,
   key: Text,
   name: Text,
-  usual: Rule,
+  usual: Limits,
   dress: Date?,
 ) {
   require dates_marked(entries, entries.size, period, key, name, :present).size == 0
@@ -33,7 +33,7 @@ pub proof fn marks_alone_decide_without_rulings(
   period: Period,
   key: Text,
   name: Text,
-  usual: Rule,
+  usual: Limits,
   dress: Date?,
 ) {
   spec present = dates_marked(entries, entries.size, period, key, name, :present).size
@@ -57,7 +57,7 @@ pub proof fn a_ruling_touches_nobody_else(
   period: Period,
   key: Text,
   name: Text,
-  usual: Rule,
+  usual: Limits,
   dress: Date?,
 ) {
   require ruling.decision is :favour(who, _)
@@ -65,7 +65,7 @@ pub proof fn a_ruling_touches_nobody_else(
 
   claim judgement(entries, above + [ruling] + below, period, key, name, usual, dress)
     == judgement(entries, above + below, period, key, name, usual, dress)
-  claim rule_for(above + [ruling] + below, key, usual) == rule_for(above + below, key, usual)
+  claim limits_for(above + [ruling] + below, key, usual) == limits_for(above + below, key, usual)
 
   favours_set_no_limits(above, ruling, below, key)
   grants_split(entries, above, ruling, below, name)
@@ -81,7 +81,7 @@ pub proof fn a_favour_never_costs_a_place(
   period: Period,
   key: Text,
   name: Text,
-  usual: Rule,
+  usual: Limits,
   dress: Date?,
 ) {
   require ruling.decision is :favour(_, _), ruling_book.in_date_order(above + [ruling] + below)
@@ -103,7 +103,7 @@ pub proof fn a_favour_never_costs_a_place(
       ruling_book.grants(entries, below, name),
       period,
       key,
-      rule_for(above + below, key, usual),
+      limits_for(above + below, key, usual),
     )
   }
 }

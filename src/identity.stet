@@ -16,7 +16,7 @@ pub spec fn is_resolved(
   resolved.line == written.line and resolved.date == written.date and match written.decision {
     :favour(name, favour) =>
       resolved.decision is :favour(id, same) and same == favour and known.get(id) == name
-    :limits(title, rule) => resolved.decision == :limits(title, rule)
+    :limits(title, limits) => resolved.decision == :limits(title, limits)
   }
 }
 
@@ -85,7 +85,7 @@ fn by_number(ruling: Ruling<Text>, current: Roster) -> Ruling<SingerId> {
         else fail BadRuling { line: ruling.line, message: Misfit.not_member.message }
       :favour(id, favour)
     }
-    :limits(title, rule) => :limits(title, rule)
+    :limits(title, limits) => :limits(title, limits)
   }
 
   Ruling { line: ruling.line, date: ruling.date, decision }

@@ -6,7 +6,7 @@ import system
 import time { Date }
 import ./cross_check { CheckError }
 import ./doubts
-import ./eligibility { Minimum, NeverRehearsed, Percent, Rule }
+import ./eligibility { Minimum, NeverRehearsed, Percent, Limits }
 import ./history { BadChange, Evening, History }
 import ./identity
 import ./period { Period }
@@ -168,8 +168,8 @@ fn list_concert(text: Str, concert: Concert, rulings_text: Str = "") -> Text {
 
   pieces = eligibility.programme(evenings, concert.pieces.map(spelling.tidy))
   if pieces.is_empty() { fail NotFound { message: "found no rehearsal of any piece" } }
-  rule = Rule { minimum: concert.minimum, percent: concert.percent }
-  terms = Terms.new(rule, concert.dress, resolved, period)
+  limits = Limits { minimum: concert.minimum, percent: concert.percent }
+  terms = Terms.new(limits, concert.dress, resolved, period)
   singers = history.roster.singers()
   proof whole_register.list_is_true(
     entries, history, written, resolved, period, pieces, singers, terms,

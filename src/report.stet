@@ -5,7 +5,7 @@ import time { Date }
 import unicode
 import ./absences { Absence, Status }
 import ./doubts { Doubt, Note, RepeatedMakeup }
-import ./eligibility { Piece, Rule, Standing }
+import ./eligibility { Piece, Limits, Standing }
 import ./history { Evening }
 import ./period { DatedLine }
 import ./register { Section }
@@ -68,13 +68,13 @@ fn dates_part(label: Str, settled: [Absence], status: Status) -> Text {
   if dates.is_empty() { "" } else { "; {label} {dates.join(", ")}" }
 }
 
-fn reason(standing: Standing, rule: Rule) -> Text {
+fn reason(standing: Standing, limits: Limits) -> Text {
   tally = standing.tally
   var text = "attended {standing.attended()} of {standing.attended() + standing.missed()}"
   match standing.verdict {
     :enough => {}
-    :too_few => text.add(", needs at least {rule.minimum}")
-    :share_too_low => text.add(", below {rule.percent}%")
+    :too_few => text.add(", needs at least {limits.minimum}")
+    :share_too_low => text.add(", below {limits.percent}%")
   }
 
   if standing.missed_dress { text.add(", missed the dress rehearsal") }
@@ -96,7 +96,7 @@ fn answer_rows(piece: Piece, singers: [Singer], terms: Terms) -> List<List<Text>
       and answer == (if standing.may_sing { "yes" } else { "no" })
       and section == singer.section.name
       and name == singer.name
-      and why == reason(standing, terms.rule(piece))
+      and why == reason(standing, terms.limits_for(piece))
   }
 
   var rows = List<List<Text>>()
@@ -106,39 +106,39 @@ fn answer_rows(piece: Piece, singers: [Singer], terms: Terms) -> List<List<Text>
       if standing.may_sing { "yes" } else { "no" },
       singer.section.name,
       singer.name,
-      reason(standing, terms.rule(piece)),
+      reason(standing, terms.limits_for(piece)),
     ])
   }
 
   rows
 }
 
-fn piece_heading(title: Str, eligible: Size, singers: Size, own_rule: Rule?) -> Text {
+fn piece_heading(title: Str, eligible: Size, singers: Size, own_limits: Limits?) -> Text {
   heading = "{printf.replace_control_chars(title)}: {eligible} of {singers} may sing"
-  rule = own_rule else return "{heading}\n"
-  "{heading} (at least {rule.minimum.with_noun("rehearsal")}, and {rule.percent}%)\n"
+  limits = own_limits else return "{heading}\n"
+  "{heading} (at least {limits.minimum.with_noun("rehearsal")}, and {limits.percent}%)\n"
 }
 
 fn piece_list(piece: Piece, singers: [Singer], terms: Terms) -> Text {
   // The heading counts those who may sing, and the table below it is made from `answer_rows`.
   spec may_sing = singers.count(singer => terms.standing(piece, singer).may_sing)
   claim result
-    == piece_heading(piece.title, may_sing, singers.size, terms.own_rule(piece))
+    == piece_heading(piece.title, may_sing, singers.size, terms.own_limits(piece))
       + indented_table(answer_rows(piece, singers, terms), [])
 
   rows = answer_rows(piece, singers, terms)
   eligible = rows.count(row => row[0] == "yes")
-  piece_heading(piece.title, eligible, singers.size, terms.own_rule(piece))
+  piece_heading(piece.title, eligible, singers.size, terms.own_limits(piece))
     + indented_table(rows, [])
 }
 
 fn title_list(titles: [Text]) -> Text { printf.replace_control_chars(titles.join("; ")) }
 
-fn introduction(rule: Rule, dress: Date?, not_at_dress: [Text]) -> Text {
-  needed = rule.minimum.with_noun("rehearsal")
-  limits = "To sing a piece: at least {needed} of it, and {rule.percent}% of those called to.\n"
-  day = dress else return limits
-  text = "{limits}The dress rehearsal on {day} is compulsory for its pieces.\n"
+fn introduction(limits: Limits, dress: Date?, not_at_dress: [Text]) -> Text {
+  needed = limits.minimum.with_noun("rehearsal")
+  usual = "To sing a piece: at least {needed} of it, and {limits.percent}% of those called to.\n"
+  day = dress else return usual
+  text = "{usual}The dress rehearsal on {day} is compulsory for its pieces.\n"
   if not_at_dress.is_empty() { return text }
   "{text}That day has no counted rehearsal of: {title_list(not_at_dress)}\n"
 }

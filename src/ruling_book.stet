@@ -3,7 +3,7 @@
 import time { Date }
 import unicode
 import ./absences { Absence, Status }
-import ./eligibility { Rule }
+import ./eligibility { Limits }
 import ./period { Period }
 import ./register { Entry }
 import ./rulebook
@@ -64,10 +64,10 @@ pub spec fn is_allowed(granted: [Grant], period: Period, key: Text) -> Bool {
 }
 
 // The last limits for the piece with this key, whatever their date.
-pub spec fn limits<Who>(all: [Ruling<Who>], key: Text) -> Rule? {
+pub spec fn last_limits<Who>(all: [Ruling<Who>], key: Text) -> Limits? {
   last = all.last() else return none
-  if last.decision is :limits(title, rule) and unicode.name_key(title) == key { return rule }
-  limits(all[..all.size - 1], key)
+  if last.decision is :limits(title, limits) and unicode.name_key(title) == key { return limits }
+  last_limits(all[..all.size - 1], key)
 }
 
 pub spec fn is_excused(excused_days: [Period], date: Date) -> Bool {
@@ -105,8 +105,8 @@ pub spec fn count(all: [Absence], status: Status) -> Int {
   all.count(absence => absence.status == status)
 }
 
-pub spec fn reaches(rule: Rule, attended: Int, missed: Int) -> Bool {
-  attended >= rule.minimum and 100 * attended >= rule.percent * (attended + missed)
+pub spec fn reaches(limits: Limits, attended: Int, missed: Int) -> Bool {
+  attended >= limits.minimum and 100 * attended >= limits.percent * (attended + missed)
 }
 
 pub spec data Judgement {
@@ -124,11 +124,11 @@ pub spec fn judge(
   granted: [Grant],
   period: Period,
   key: Text,
-  rule: Rule,
+  limits: Limits,
 ) -> Judgement {
   days = if present > 0 { makeups(granted, period, key) } else { [] }
   all = settled(absent, excuses(granted), days)
-  is_enough = reaches(rule, present + count(all, :made_up), count(all, :missed))
+  is_enough = reaches(limits, present + count(all, :made_up), count(all, :missed))
   may_sing = (is_enough and not missed_dress) or (present > 0 and is_allowed(granted, period, key))
   Judgement { absences: all, is_enough, missed_dress, may_sing }
 }

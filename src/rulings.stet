@@ -1,6 +1,6 @@
 // Reads the director's rulings. It doesn't look at whether a name is on the roster.
 import time { Date }
-import ./eligibility { Minimum, Percent, Rule }
+import ./eligibility { Minimum, Percent, Limits }
 import ./period { DatedLine, Period }
 import ./register
 import ./ruling_book
@@ -10,7 +10,7 @@ import ./spelling
 pub type Favour = excuse(days: Period) | makeup(title: Text) | allow(title: Text)
 
 // `Who` is a name as it was written, until the roster has given the singer's number.
-pub type Decision<Who> = favour(who: Who, favour: Favour) | limits(title: Text, rule: Rule)
+pub type Decision<Who> = favour(who: Who, favour: Favour) | limits(title: Text, limits: Limits)
 pub data Ruling<Who> { line: Int, date: Date, decision: Decision<Who> }
 
 // These are the mistakes that a register can't have.
@@ -83,7 +83,7 @@ fn parse_ruling(line: Int, written: Str) -> Ruling<Text>? {
     [_, "makeup", name, title] => :favour(register.parse_name(name), :makeup(parse_title(title)))
     [_, "allow", name, title] => :favour(register.parse_name(name), :allow(parse_title(title)))
     [_, "limits", title, minimum, percent] =>
-      :limits(parse_title(title), parse_rule(minimum, percent))
+      :limits(parse_title(title), parse_limits(minimum, percent))
     else => fail Problem.bad_fields
   }
 
@@ -106,10 +106,10 @@ fn parse_title(field: Str) -> Text {
   title
 }
 
-fn parse_rule(minimum_field: Str, percent_field: Str) -> Rule {
+fn parse_limits(minimum_field: Str, percent_field: Str) -> Limits {
   minimum = minimum_field.to_int() else fail Problem.bad_minimum
   percent = percent_field.to_int() else fail Problem.bad_percent
-  Rule {
+  Limits {
     minimum: Minimum.of(minimum) else fail Problem.bad_minimum,
     percent: Percent.of(percent) else fail Problem.bad_percent,
   }

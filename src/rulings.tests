@@ -6,9 +6,10 @@ test "each kind of ruling is read, with its name and title tidied" {
   expect decision_of("makeup|Zoe\u{308}|Ave\u{a0}verum")
     == :favour("Zo\u{eb}", :makeup("Ave verum"))
   expect decision_of("allow | Ann  Lee | Gloria") == :favour("Ann Lee", :allow("Gloria"))
-  expect decision_of("limits | Carol | 1 | 0") == :limits("Carol", Rule { minimum: 1, percent: 0 })
+  expect decision_of("limits | Carol | 1 | 0")
+    == :limits("Carol", Limits { minimum: 1, percent: 0 })
   expect decision_of("limits | Mass | 9 | 100")
-    == :limits("Mass", Rule { minimum: 9, percent: 100 })
+    == :limits("Mass", Limits { minimum: 9, percent: 100 })
 }
 
 test "a title with a Greek question mark is the one that the register has" {

@@ -1,7 +1,7 @@
 // The terms on which singers may sing: the options, and the rulings that apply.
 import time { Date }
 import unicode
-import ./eligibility { Favours, Piece, Rule, Standing }
+import ./eligibility { Favours, Piece, Limits, Standing }
 import ./period { Period }
 import ./roster { Singer, SingerId }
 import ./ruling_book { Grant }
@@ -9,9 +9,9 @@ import ./rulings { Ruling }
 
 // A piece is found by its title's key.
 pub type Terms {
-  pub readonly usual: Rule,
+  pub readonly usual: Limits,
   pub readonly dress: Date?,
-  limits: Map<Text, Rule> = Map(),
+  by_piece: Map<Text, Limits> = Map(),
   excuses: Map<SingerId, List<Period>> = Map(),
   makeups: Map<(SingerId, Text), List<Date>> = Map(),
   allowed: Set<(SingerId, Text)> = Set(),
@@ -28,7 +28,7 @@ pub spec fn grants_to(resolved: [Ruling<SingerId>], id: SingerId) -> [Grant] {
 
 // Each piece has its last limits, and each singer has what was granted to their number.
 pub spec fn Terms.are_from(self, resolved: [Ruling<SingerId>], period: Period) -> Bool {
-  (every key: Text { @limits.get(key) == ruling_book.limits(resolved, key) })
+  (every key: Text { @by_piece.get(key) == ruling_book.last_limits(resolved, key) })
     and (every id: SingerId {
       (@excuses.get(id) else []) == ruling_book.excuses(grants_to(resolved, id))
     })
@@ -41,7 +41,12 @@ pub spec fn Terms.are_from(self, resolved: [Ruling<SingerId>], period: Period) -
 }
 
 // None of the rulings is dated after the period. Of those before it, only excuses and limits apply.
-pub fn Terms.new(usual: Rule, dress: Date?, resolved: [Ruling<SingerId>], period: Period) -> Terms {
+pub fn Terms.new(
+  usual: Limits,
+  dress: Date?,
+  resolved: [Ruling<SingerId>],
+  period: Period,
+) -> Terms {
   claim result.usual == usual and result.dress == dress and result.are_from(resolved, period)
 
   var terms = Terms { usual, dress }
@@ -65,14 +70,16 @@ fn Terms.add(edit self, ruling: Ruling<SingerId>, period: Period) {
     :favour(id, :allow(title)) => if period.has(ruling.date) {
       _ = @allowed.add((id, unicode.name_key(title)))
     }
-    :limits(title, rule) => @limits[unicode.name_key(title)] = rule
+    :limits(title, limits) => @by_piece[unicode.name_key(title)] = limits
   }
 }
 
 // Returns none unless a ruling has set limits for the piece.
-pub fn Terms.own_rule(self, piece: Piece) -> Rule? { @limits.get(unicode.name_key(piece.title)) }
+pub fn Terms.own_limits(self, piece: Piece) -> Limits? {
+  @by_piece.get(unicode.name_key(piece.title))
+}
 
-pub fn Terms.rule(self, piece: Piece) -> Rule { @own_rule(piece) else @usual }
+pub fn Terms.limits_for(self, piece: Piece) -> Limits { @own_limits(piece) else @usual }
 
 fn Terms.favours(self, id: SingerId, key: Text) -> Favours {
   Favours {
@@ -86,7 +93,7 @@ pub fn Terms.standing(self, piece: Piece, singer: Singer) -> Standing {
   eligibility.standing(
     piece,
     singer,
-    @rule(piece),
+    @limits_for(piece),
     @dress,
     @favours(singer.id, unicode.name_key(piece.title)),
   )
@@ -104,11 +111,11 @@ pub proof fn standing_is_judged(
   require given.are_from(resolved, period), unicode.name_key(piece.title) == key
 
   claim if given.standing(piece, singer) returns standing {
-    rule = ruling_book.limits(resolved, key) else given.usual
+    limits = ruling_book.last_limits(resolved, key) else given.usual
     granted = grants_to(resolved, singer.id)
     judged = ruling_book.judge(
       standing.tally.attended, standing.tally.missed, standing.missed_dress, granted, period, key,
-      rule,
+      limits,
     )
     standing.absences == judged.absences
       and (standing.verdict == :enough) == judged.is_enough
@@ -122,7 +129,7 @@ pub proof fn standing_is_judged(
     prove favours.makeups == ruling_book.makeups(granted, period, key)
     prove favours.is_allowed == ruling_book.is_allowed(granted, period, key)
     prove (standing.verdict == :enough) == ruling_book.reaches(
-      ruling_book.limits(resolved, key) else given.usual,
+      ruling_book.last_limits(resolved, key) else given.usual,
       standing.tally.attended + ruling_book.count(standing.absences, :made_up),
       ruling_book.count(standing.absences, :missed),
     )

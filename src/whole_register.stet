@@ -5,7 +5,7 @@ import time { Date }
 import unicode
 import ./attendance
 import ./doubts
-import ./eligibility { Piece, Rule, Standing }
+import ./eligibility { Piece, Limits, Standing }
 import ./history { Evening, History }
 import ./identity
 import ./period { Period }
@@ -110,8 +110,8 @@ pub spec fn missed_dress(
 }
 
 // The limits for the piece with this key: those of its last ruling, or else the options.
-pub spec fn rule_for(written: [Ruling<Text>], key: Text, usual: Rule) -> Rule {
-  ruling_book.limits(written, key) else usual
+pub spec fn limits_for(written: [Ruling<Text>], key: Text, usual: Limits) -> Limits {
+  ruling_book.last_limits(written, key) else usual
 }
 
 // What the register's lines and the rulings' lines make of one singer and one piece.
@@ -121,7 +121,7 @@ pub spec fn judgement(
   period: Period,
   key: Text,
   name: Text,
-  usual: Rule,
+  usual: Limits,
   dress: Date?,
 ) -> Judgement {
   ruling_book.judge(
@@ -131,7 +131,7 @@ pub spec fn judgement(
     ruling_book.grants(entries, written, name),
     period,
     key,
-    rule_for(written, key, usual),
+    limits_for(written, key, usual),
   )
 }
 
@@ -143,7 +143,7 @@ pub spec fn is_true_standing(
   period: Period,
   key: Text,
   name: Text,
-  usual: Rule,
+  usual: Limits,
   dress: Date?,
   standing: Standing,
 ) -> Bool {

@@ -9,7 +9,8 @@ proof fn favours_set_no_limits(
 ) {
   require ruling.decision is :favour(_, _)
 
-  claim ruling_book.limits(above + [ruling] + below, key) == ruling_book.limits(above + below, key)
+  claim ruling_book.last_limits(above + [ruling] + below, key)
+    == ruling_book.last_limits(above + below, key)
 
   if below.size > 0 {
     favours_set_no_limits(above, ruling, below[..below.size - 1], key)
@@ -157,7 +158,7 @@ proof fn a_grant_never_hurts(
   below: [Grant],
   period: Period,
   key: Text,
-  rule: Rule,
+  limits: Limits,
 ) {
   require grants_in_order(above + [added] + below)
 
@@ -168,7 +169,7 @@ proof fn a_grant_never_hurts(
     above + below,
     period,
     key,
-    rule,
+    limits,
   ).may_sing {
     ruling_book.judge(
       present,
@@ -177,7 +178,7 @@ proof fn a_grant_never_hurts(
       above + [added] + below,
       period,
       key,
-      rule,
+      limits,
     ).may_sing
   }
 
@@ -211,7 +212,7 @@ proof fn a_grant_never_hurts(
   prove count(better, :missed) <= count(worse, :missed)
     and count(better, :made_up) >= count(worse, :made_up)
   limits_stay_reached(
-    rule,
+    limits,
     (present + count(worse, :made_up), count(worse, :missed)),
     (present + count(better, :made_up), count(better, :missed)),
   )
@@ -221,10 +222,10 @@ proof fn a_grant_never_hurts(
 }
 
 // Each pair is the rehearsals attended, and those missed.
-proof fn limits_stay_reached(rule: Rule, worse: (Int, Int), better: (Int, Int)) {
+proof fn limits_stay_reached(limits: Limits, worse: (Int, Int), better: (Int, Int)) {
   require better.0 >= worse.0, better.1 <= worse.1
 
-  claim if ruling_book.reaches(rule, worse.0, worse.1) {
-    ruling_book.reaches(rule, better.0, better.1)
+  claim if ruling_book.reaches(limits, worse.0, worse.1) {
+    ruling_book.reaches(limits, better.0, better.1)
   }
 }

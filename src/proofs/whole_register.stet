@@ -155,7 +155,7 @@ proof fn limits_agree(
 ) {
   require identity.are_resolved(entries, written, resolved)
 
-  claim ruling_book.limits(resolved, key) == ruling_book.limits(written, key)
+  claim ruling_book.last_limits(resolved, key) == ruling_book.last_limits(written, key)
 
   if written.size > 0 {
     last = written.size - 1
@@ -181,7 +181,7 @@ proof fn standing_is_true(
   require piece.evenings == eligibility.evenings_of(evenings, key)
   require given.are_from(resolved, period)
   require terms.grants_to(resolved, singer.id) == ruling_book.grants(entries, written, singer.name)
-  require ruling_book.limits(resolved, key) == ruling_book.limits(written, key)
+  require ruling_book.last_limits(resolved, key) == ruling_book.last_limits(written, key)
 
   claim if given.standing(piece, singer) returns standing {
     is_true_standing(entries, written, period, key, singer.name, given.usual, given.dress, standing)

@@ -52,7 +52,7 @@ test "the options choose the dates, the pieces and how much is enough" with scen
   })
 }
 
-test "a list with nothing in it, or with a senseless rule, is refused" with scenarios {
+test "a list with nothing in it, or with senseless limits, is refused" with scenarios {
   with_tool(() => {
     write_file("empty", "")
     expect run_command("list empty") == refused(2, "found no rehearsal of any piece")
