@@ -5,10 +5,10 @@ import ./register { Mark }
 import ./roster { SingerId }
 
 // Only the first two count for or against the singer.
-type Outcome = attended | missed | miscounted | not_member | not_called
+type Outcome = present | absent | miscounted | not_member | not_called
 
-// `not_member` and `not_called` are kept only to explain the other two.
-pub data Tally { attended: Size, missed: List<Date>, not_member: Size, not_called: Size }
+// A singer's marks, before any ruling. `not_member` and `not_called` only explain the other two.
+pub data Tally { present: Size, absent_on: List<Date>, not_member: Size, not_called: Size }
 
 // The singer held a position that evening, in a section that was called, and it has this mark.
 pub spec fn is_marked(evening: Evening, id: SingerId, mark: Mark) -> Bool {
@@ -25,35 +25,35 @@ pub spec fn marked_dates(evenings: [Evening], id: SingerId, mark: Mark) -> [Date
 
 fn outcome(evening: Evening, id: SingerId) -> Outcome {
   claim if history.has_each_once(evening.singers) {
-    (result == :attended) == is_marked(evening, id, :present)
-      and (result == :missed) == is_marked(evening, id, :absent)
+    (result == :present) == is_marked(evening, id, :present)
+      and (result == :absent) == is_marked(evening, id, :absent)
   }
 
   if evening.is_miscounted() { return :miscounted }
   at = evening.singers.find_where(singer => singer.id == id) else return :not_member
   if not evening.rehearsal.called.has(evening.singers[at].section) { return :not_called }
   match evening.rehearsal.marks[at] {
-    :present => :attended
-    :absent => :missed
+    :present => :present
+    :absent => :absent
   }
 }
 
 pub fn tally(evenings: [Evening], id: SingerId) -> Tally {
-  claim result.attended == evenings.count(evening => outcome(evening, id) == :attended)
-  claim result.missed
-    == evenings.filter(evening => outcome(evening, id) == :missed).map(evening => evening.date)
+  claim result.present == evenings.count(evening => outcome(evening, id) == :present)
+  claim result.absent_on
+    == evenings.filter(evening => outcome(evening, id) == :absent).map(evening => evening.date)
 
   // Those are the evenings with the singer's own marks of present, and of absent.
   claim if every evening in evenings { history.has_each_once(evening.singers) } {
-    result.attended == marked_dates(evenings, id, :present).size
-      and result.missed == marked_dates(evenings, id, :absent)
+    result.present == marked_dates(evenings, id, :present).size
+      and result.absent_on == marked_dates(evenings, id, :absent)
   }
 
-  var total = Tally { attended: 0, missed: [], not_member: 0, not_called: 0 }
+  var total = Tally { present: 0, absent_on: [], not_member: 0, not_called: 0 }
   for evening in evenings {
     match outcome(evening, id) {
-      :attended => total.attended += 1
-      :missed => total.missed.push(evening.date)
+      :present => total.present += 1
+      :absent => total.absent_on.push(evening.date)
       :not_member => total.not_member += 1
       :not_called => total.not_called += 1
       :miscounted => {}
@@ -73,8 +73,8 @@ pub fn missed_day(evenings: [Evening], id: SingerId, day: Date) -> Bool {
         and not marked_dates(evenings, id, :present).has(day))
   }
 
-  evenings.any(evening => evening.date == day and outcome(evening, id) == :missed)
-    and not evenings.any(evening => evening.date == day and outcome(evening, id) == :attended)
+  evenings.any(evening => evening.date == day and outcome(evening, id) == :absent)
+    and not evenings.any(evening => evening.date == day and outcome(evening, id) == :present)
 }
 
 // An evening could be struck from the register, and a singer would be no better or worse off, if
@@ -92,7 +92,7 @@ pub proof fn unfair_evenings_never_count(
       singer.id != id or not evenings[at].rehearsal.called.has(singer.section)
     }
 
-  claim tally(evenings, id).attended == tally(struck, id).attended
-  claim tally(evenings, id).missed == tally(struck, id).missed
+  claim tally(evenings, id).present == tally(struck, id).present
+  claim tally(evenings, id).absent_on == tally(struck, id).absent_on
   claim missed_day(evenings, id, day) == missed_day(struck, id, day)
 }

@@ -7,7 +7,7 @@ const founders = "2026-09-01 | join | Ann | alto\n2026-09-01 | join | Bob | teno
 fn counts(id: SingerId, lines: [Str]) -> (Int, Int) {
   text = founders + lines.map(line => "2026-09-07 | {line}").join("\n")
   total = tally(History.replay(register.parse(text)).evenings, id)
-  (total.attended, total.missed.size)
+  (total.present, total.absent_on.size)
 }
 
 test "marks follow a singer through a new name and a new section" {

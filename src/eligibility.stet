@@ -14,46 +14,46 @@ pub type Percent = Int where 0 <= it <= 100, "has to be from 0 to 100"
 // A singer needs `minimum` rehearsals of a piece, and `percent` of those that they were called to.
 pub data Limits { minimum: Minimum, percent: Percent }
 
-// Whether a singer has rehearsed enough. One who hasn't may still be allowed to sing.
-pub type Verdict = enough | too_few | share_too_low
+// The first of the limits that a singer doesn't reach.
+pub type Shortfall = too_few | share_too_low
 
 // What the director has granted one singer, as it bears on one piece.
 pub data Favours { excuses: List<Period>, makeups: List<Date>, is_allowed: Bool }
 
-// `tally` and `missed_dress` are by the marks alone, and `absences` says what the rulings make of
-// the tally's missed dates.
+// `tally` and `missed_dress` are by the marks alone, and the rest is after the rulings. The verdict
+// is `may_sing`.
 pub data Standing {
   singer: Singer,
   tally: Tally,
   absences: List<Absence>,
-  verdict: Verdict,
+  shortfall: Shortfall?,
   missed_dress: Bool,
   may_sing: Bool,
 }
 
-// A rehearsal that was made up counts as attended.
-pub fn Standing.attended(self) -> Size { @tally.attended + absences.count(@absences, :made_up) }
+// As in a reason, a rehearsal that was made up counts as attended, and one that was excused counts
+// as neither attended nor missed.
+pub fn Standing.attended(self) -> Size { @tally.present + absences.count(@absences, :made_up) }
 
 pub fn Standing.missed(self) -> Size { absences.count(@absences, :missed) }
 
-// Only an allowance lets a singer who falls short sing.
-pub fn Standing.falls_short(self) -> Bool { @verdict != :enough or @missed_dress }
+pub fn Standing.needs_allowance(self) -> Bool { @shortfall is not none or @missed_dress }
 
 // `evenings` are those on which the piece was rehearsed.
 pub data Piece { title: Text, evenings: List<Evening> }
 
-fn Limits.verdict(self, attended: Size, missed: Size) -> Verdict {
+fn Limits.shortfall(self, attended: Size, missed: Size) -> Shortfall? {
   if attended < @minimum { return :too_few }
   if attended * 100 < @percent * (attended + missed) { return :share_too_low }
-  :enough
+  none
 }
 
 // Coming to one more rehearsal, or missing one fewer, never costs a singer their place.
 pub proof fn attending_never_hurts(limits: Limits, worse: (Size, Size), better: (Size, Size)) {
   require better.0 >= worse.0, better.1 <= worse.1
 
-  claim if limits.verdict(worse.0, worse.1) == :enough {
-    limits.verdict(better.0, better.1) == :enough
+  claim if limits.shortfall(worse.0, worse.1) is none {
+    limits.shortfall(better.0, better.1) is none
   }
 }
 
@@ -66,19 +66,19 @@ pub fn standing(
 ) -> Standing {
   claim result.singer == singer and result.tally == attendance.tally(piece.evenings, singer.id)
   claim result.absences == ruling_book.settled(
-    result.tally.missed,
+    result.tally.absent_on,
     favours.excuses,
-    if result.tally.attended > 0 { favours.makeups } else { [] },
+    if result.tally.present > 0 { favours.makeups } else { [] },
   )
-  claim (result.verdict == :enough)
+  claim (result.shortfall is none)
     == (result.attended() >= limits.minimum
       and result.attended() * (100 - limits.percent) >= result.missed() * limits.percent)
 
   claim result.missed_dress
     == (dress is some(day) and attendance.missed_day(piece.evenings, singer.id, day))
   claim result.may_sing
-    == ((result.verdict == :enough and not result.missed_dress)
-      or (favours.is_allowed and result.tally.attended > 0))
+    == ((result.shortfall is none and not result.missed_dress)
+      or (favours.is_allowed and result.tally.present > 0))
 
   // Whatever the options and the rulings, nobody sings a piece that they never rehearsed.
   claim if result.may_sing {
@@ -86,7 +86,7 @@ pub fn standing(
   }
 
   tally = attendance.tally(piece.evenings, singer.id)
-  has_mark = tally.attended > 0
+  has_mark = tally.present > 0
 
   // Everything that can stand in for a rehearsal depends on this, and the minimum is at least 1.
   prove if has_mark {
@@ -94,15 +94,15 @@ pub fn standing(
   }
 
   makeups: [Date] = if has_mark { favours.makeups } else { [] }
-  settled = absences.settle(tally.missed, favours.excuses, makeups)
-  attended = tally.attended + absences.count(settled, :made_up)
-  verdict = limits.verdict(attended, absences.count(settled, :missed))
+  settled = absences.settle(tally.absent_on, favours.excuses, makeups)
+  attended = tally.present + absences.count(settled, :made_up)
+  shortfall = limits.shortfall(attended, absences.count(settled, :missed))
   missed_dress = dress is some(day) and attendance.missed_day(piece.evenings, singer.id, day)
-  may_sing = (verdict == :enough and not missed_dress) or (favours.is_allowed and has_mark)
+  may_sing = (shortfall is none and not missed_dress) or (favours.is_allowed and has_mark)
 
   // Reaching the limits takes a mark of present, and so does an allowance.
   prove if may_sing { has_mark }
-  Standing { singer, tally, absences: settled, verdict, missed_dress, may_sing }
+  Standing { singer, tally, absences: settled, shortfall, missed_dress, may_sing }
 }
 
 pub data NeverRehearsed { title: Text }

@@ -71,14 +71,14 @@ fn dates_part(label: Str, settled: [Absence], status: Status) -> Text {
 fn reason(standing: Standing, limits: Limits) -> Text {
   tally = standing.tally
   var text = "attended {standing.attended()} of {standing.attended() + standing.missed()}"
-  match standing.verdict {
-    :enough => {}
-    :too_few => text.add(", needs at least {limits.minimum}")
-    :share_too_low => text.add(", below {limits.percent}%")
+  match standing.shortfall {
+    none => {}
+    some(:too_few) => text.add(", needs at least {limits.minimum}")
+    some(:share_too_low) => text.add(", below {limits.percent}%")
   }
 
   if standing.missed_dress { text.add(", missed the dress rehearsal") }
-  if standing.may_sing and standing.falls_short() { text.add(", but allowed") }
+  if standing.may_sing and standing.needs_allowance() { text.add(", but allowed") }
   text.add(dates_part("missed", standing.absences, :missed))
   text.add(dates_part("made up", standing.absences, :made_up))
   text.add(dates_part("excused", standing.absences, :excused))

@@ -114,11 +114,11 @@ pub proof fn standing_is_judged(
     limits = ruling_book.last_limits(resolved, key) else given.usual
     granted = grants_to(resolved, singer.id)
     judged = ruling_book.judge(
-      standing.tally.attended, standing.tally.missed, standing.missed_dress, granted, period, key,
+      standing.tally.present, standing.tally.absent_on, standing.missed_dress, granted, period, key,
       limits,
     )
     standing.absences == judged.absences
-      and (standing.verdict == :enough) == judged.is_enough
+      and (standing.shortfall is none) == judged.is_enough
       and standing.may_sing == judged.may_sing
   }
 
@@ -128,9 +128,9 @@ pub proof fn standing_is_judged(
     prove favours.excuses == ruling_book.excuses(granted)
     prove favours.makeups == ruling_book.makeups(granted, period, key)
     prove favours.is_allowed == ruling_book.is_allowed(granted, period, key)
-    prove (standing.verdict == :enough) == ruling_book.reaches(
+    prove (standing.shortfall is none) == ruling_book.reaches(
       ruling_book.last_limits(resolved, key) else given.usual,
-      standing.tally.attended + ruling_book.count(standing.absences, :made_up),
+      standing.tally.present + ruling_book.count(standing.absences, :made_up),
       ruling_book.count(standing.absences, :missed),
     )
   }

@@ -91,7 +91,7 @@ fn Search.lack(edit self, ruling: Ruling<SingerId>) -> Lack? {
 }
 
 fn Search.excuse_lack(edit self, id: SingerId, days: Period) -> Lack? {
-  dates = @missed.get_or_insert_by(id, () => attendance.tally(@with_pieces, id).missed)
+  dates = @missed.get_or_insert_by(id, () => attendance.tally(@with_pieces, id).absent_on)
   if dates.any(date => days.has(date)) { none } else { :nothing_to_excuse }
 }
 
@@ -107,5 +107,5 @@ fn Search.piece_lack(edit self, id: SingerId, title: Text, makeup_day: Date?) ->
 
 fn Record.new(piece: Piece, id: SingerId) -> Record {
   tally = attendance.tally(piece.evenings, id)
-  Record { has_mark: tally.attended > 0, absences: absences.settle(tally.missed, [], []) }
+  Record { has_mark: tally.present > 0, absences: absences.settle(tally.absent_on, [], []) }
 }

@@ -148,10 +148,10 @@ pub spec fn is_true_standing(
   standing: Standing,
 ) -> Bool {
   judged = judgement(entries, written, period, key, name, usual, dress)
-  standing.tally.attended == dates_marked(entries, entries.size, period, key, name, :present).size
-    and standing.tally.missed == dates_marked(entries, entries.size, period, key, name, :absent)
+  standing.tally.present == dates_marked(entries, entries.size, period, key, name, :present).size
+    and standing.tally.absent_on == dates_marked(entries, entries.size, period, key, name, :absent)
     and standing.absences == judged.absences
-    and (standing.verdict == :enough) == judged.is_enough
+    and (standing.shortfall is none) == judged.is_enough
     and standing.missed_dress == judged.missed_dress
     and standing.may_sing == judged.may_sing
 }
