@@ -9,6 +9,7 @@ import ./register { Entry, Section }
 import ./roster { SingerId }
 import ./rulings { Ruling }
 import ./unused { Unused }
+import ./programme
 
 pub type Doubt =
   | may_repeat(line: Int)
@@ -25,7 +26,7 @@ spec fn has_practice(evening: Evening, practice: Practice) -> Bool {
   evening.rehearsal.marks.size == evening.singers.size
     and evening.date == practice.date
     and evening.rehearsal.called.has(practice.section)
-    and eligibility.includes(evening.rehearsal.pieces, practice.key)
+    and programme.includes(evening.rehearsal.pieces, practice.key)
 }
 
 spec fn overlap(a: Evening, b: Evening) -> Bool {
@@ -64,7 +65,7 @@ fn practices(evening: Evening) -> List<Practice> {
       found.has(practice)
         == (practice.date == evening.date
           and sections.has(practice.section)
-          and eligibility.includes(evening.rehearsal.pieces[..at], practice.key))
+          and programme.includes(evening.rehearsal.pieces[..at], practice.key))
     }
 
     key = unicode.name_key(title)

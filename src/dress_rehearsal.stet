@@ -8,13 +8,14 @@ import ./rulebook
 import ./ruling_book
 import ./rulings { Ruling }
 import ./whole_register { dates_marked, judgement, own_section }
+import ./programme
 
 // `entries[at]` is a rehearsal on this day of the piece with this key.
 pub spec fn rehearses(entries: [Entry], at: Int, day: Date, key: Text) -> Bool {
   entries.get(at) is some(entry)
     and entry.date == day
     and entry.event is :rehearsal(rehearsal)
-    and eligibility.includes(rehearsal.pieces, key)
+    and programme.includes(rehearsal.pieces, key)
 }
 
 // One of the day's rehearsals of the piece, among the first `count` entries, gives the singer this

@@ -6,9 +6,10 @@ import system
 import time { Date }
 import ./cross_check { CheckError }
 import ./doubts
-import ./eligibility { Minimum, NeverRehearsed, Percent, Limits }
+import ./eligibility { Limits, Minimum, Percent }
 import ./history { BadChange, Evening, History }
 import ./identity
+import ./notes/piece_notes
 import ./period { Period }
 import ./register { BadLine, Entry }
 import ./report { Notes }
@@ -17,6 +18,7 @@ import ./spelling
 import ./terms { Terms }
 import ./unused
 import ./whole_register
+import ./programme { NeverRehearsed }
 
 // Reads a choir's attendance register.
 type Command =
@@ -82,7 +84,7 @@ fn check_dress(day: Date, period: Period, evenings: [Evening]) {
 
 fn list_concert(text: Str, concert: Concert, rulings_text: Str = "") -> Text {
   // The list is made only from evenings that passed the check against the old reader.
-  claim before eligibility.programme(counted, titles) {
+  claim before programme.select(counted, titles) {
     titles == concert.pieces.map(spelling.tidy)
       and any cross_check.check(source, period, checked) returned _ {
         source == text and period == concert.period() and checked == counted
@@ -90,12 +92,12 @@ fn list_concert(text: Str, concert: Concert, rulings_text: Str = "") -> Text {
   }
 
   claim before report.concert_list(counted, listed, _, _, _) {
-    any eligibility.programme(source, _) returned found { source == counted and found == listed }
+    any programme.select(source, _) returned found { source == counted and found == listed }
   }
 
   // Rule 7. Each piece of those evenings is listed or named as also rehearsed, and never both.
   claim before report.concert_list(counted, listed, _, _, noted) {
-    eligibility.accounts_for_each_piece(counted, listed, noted.left_out)
+    piece_notes.accounts_for_each_piece(counted, listed, noted.left_out)
   }
 
   // There's no list for a dress rehearsal that isn't among those evenings.
@@ -108,7 +110,7 @@ fn list_concert(text: Str, concert: Concert, rulings_text: Str = "") -> Text {
   // Rule 12. Each listed piece has a counted rehearsal that day or is named, and never both.
   claim before report.concert_list(counted, listed, _, _, noted) {
     if concert.dress is some(day) {
-      eligibility.accounts_for_day(counted, listed, day, noted.not_at_dress)
+      piece_notes.accounts_for_day(counted, listed, day, noted.not_at_dress)
     }
   }
 
@@ -166,7 +168,7 @@ fn list_concert(text: Str, concert: Concert, rulings_text: Str = "") -> Text {
   cross_check.check(text, period, evenings)
   if concert.dress is some(day) { check_dress(day, period, evenings) }
 
-  pieces = eligibility.programme(evenings, concert.pieces.map(spelling.tidy))
+  pieces = programme.select(evenings, concert.pieces.map(spelling.tidy))
   if pieces.is_empty() { fail NotFound { message: "found no rehearsal of any piece" } }
   limits = Limits { minimum: concert.minimum, percent: concert.percent }
   terms = Terms.new(limits, concert.dress, resolved, period)
@@ -175,13 +177,13 @@ fn list_concert(text: Str, concert: Concert, rulings_text: Str = "") -> Text {
     entries, history, written, resolved, period, pieces, singers, terms,
   )
   if concert.dress is some(day) {
-    proof eligibility.day_is_accounted_for(evenings, pieces, day)
+    proof piece_notes.day_is_accounted_for(evenings, pieces, day)
   }
 
   not_used = unused.find(resolved, entries, period, evenings)
   notes = Notes {
-    not_at_dress: if concert.dress is some(day) { eligibility.lacking_on(day, pieces) } else { [] },
-    left_out: eligibility.left_out(evenings, pieces),
+    not_at_dress: if concert.dress is some(day) { piece_notes.lacking_on(day, pieces) } else { [] },
+    left_out: piece_notes.left_out(evenings, pieces),
     doubts: doubts.find(entries, period, evenings),
     repeated_makeups: doubts.repeated_makeups(resolved, period, not_used),
     not_used,

@@ -5,13 +5,14 @@ import time { Date }
 import unicode
 import ./absences { Absence, Status }
 import ./doubts { Doubt, Note, RepeatedMakeup }
-import ./eligibility { Piece, Limits, Standing }
+import ./eligibility { Limits, Standing }
 import ./history { Evening }
 import ./period { DatedLine }
 import ./register { Section }
 import ./roster { Singer }
 import ./terms { Terms }
 import ./unused { Lack, Unused }
+import ./programme { Piece }
 
 // What a list points out. None of it changes a verdict, a count or a reason (rule 6).
 pub data Notes {

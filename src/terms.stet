@@ -1,11 +1,12 @@
 // The terms on which singers may sing: the options, and the rulings that apply.
 import time { Date }
 import unicode
-import ./eligibility { Favours, Piece, Limits, Standing }
+import ./eligibility { Favours, Limits, Standing }
 import ./period { Period }
 import ./roster { Singer, SingerId }
 import ./ruling_book { Grant }
 import ./rulings { Ruling }
+import ./programme { Piece }
 
 // A piece is found by its title's key.
 pub type Terms {

@@ -3,12 +3,13 @@ import time { Date }
 import unicode
 import ./absences { Absence }
 import ./attendance
-import ./eligibility { Piece }
+import ./eligibility
 import ./history { Evening }
 import ./period { Period }
 import ./register { Entry }
 import ./roster { SingerId }
 import ./rulings { Decision, Ruling }
+import ./programme { Piece }
 
 pub type Lack = no_rehearsal(title: Text) | no_mark | nothing_to_make_up | nothing_to_excuse
 pub data Unused { line: Int, date: Date, lack: Lack }
@@ -63,7 +64,7 @@ fn find_in_period(in_period: [Ruling<SingerId>], evenings: [Evening]) -> List<Un
   if in_period.is_empty() { return [] }
 
   var search = Search {
-    pieces: eligibility.pieces_by_key(evenings),
+    pieces: programme.pieces_by_key(evenings),
     with_pieces: evenings.filter(evening => not evening.rehearsal.pieces.is_empty()),
   }
 

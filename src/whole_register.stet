@@ -5,7 +5,7 @@ import time { Date }
 import unicode
 import ./attendance
 import ./doubts
-import ./eligibility { Piece, Limits, Standing }
+import ./eligibility { Limits, Standing }
 import ./history { Evening, History }
 import ./identity
 import ./period { Period }
@@ -15,6 +15,7 @@ import ./rulebook { Choir, choir_above, final_name }
 import ./ruling_book { Judgement }
 import ./rulings { Ruling }
 import ./terms { Terms }
+import ./programme { Piece }
 
 // Rule 1. The marks that the program finds under a singer's number are the ones that the
 // register gave them, under any of their names and in any of their sections, and nobody else's.
@@ -90,7 +91,7 @@ pub spec fn dates_marked(
   earlier = dates_marked(entries, count - 1, period, key, name, mark)
   counts = entry.event is :rehearsal(rehearsal)
     and period.has(entry.date)
-    and eligibility.includes(rehearsal.pieces, key)
+    and programme.includes(rehearsal.pieces, key)
     and rulebook.gives_mark(entries, count - 1, name, mark)
   if counts { earlier + [entry.date] } else { earlier }
 }
@@ -195,7 +196,7 @@ pub proof fn list_is_true(
   require identity.are_resolved(entries, written, resolved), given.are_from(resolved, period)
   require every piece in pieces {
     if unicode.name_key(piece.title) returns key {
-      piece.evenings == eligibility.evenings_of(evenings, key)
+      piece.evenings == programme.evenings_of(evenings, key)
     }
   }
 

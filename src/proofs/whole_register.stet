@@ -108,7 +108,7 @@ proof fn dates_agree(
   require replayed.is_replay_of(entries), id < replayed.roster.names.size
   require 0 <= count <= entries.size, history.are_evenings(entries, count, evenings)
 
-  spec chosen = eligibility.evenings_of(evenings.filter(evening => period.has(evening.date)), key)
+  spec chosen = programme.evenings_of(evenings.filter(evening => period.has(evening.date)), key)
   claim attendance.marked_dates(chosen, id, mark)
     == dates_marked(entries, count, period, key, replayed.roster.names[id], mark)
 
@@ -178,7 +178,7 @@ proof fn standing_is_true(
 
   require replayed.is_replay_of(entries), replayed.roster.names.get(singer.id) == singer.name
   require unicode.name_key(piece.title) == key
-  require piece.evenings == eligibility.evenings_of(evenings, key)
+  require piece.evenings == programme.evenings_of(evenings, key)
   require given.are_from(resolved, period)
   require terms.grants_to(resolved, singer.id) == ruling_book.grants(entries, written, singer.name)
   require ruling_book.last_limits(resolved, key) == ruling_book.last_limits(written, key)
