@@ -5,11 +5,11 @@ import unicode
 import ./eligibility
 import ./history { Evening }
 import ./period { Period }
+import ./programme
 import ./register { Entry, Section }
 import ./roster { SingerId }
 import ./rulings { Ruling }
 import ./unused { Unused }
-import ./programme
 
 pub type Doubt =
   | may_repeat(line: Int)
@@ -161,7 +161,7 @@ type Names { left_at: Map<Text, Int>, used: Set<Text> }
 // line.
 pub spec fn away_since(entries: [Entry], count: Int, name: Text) -> Int? {
   entry = entries.get(count - 1) else return none
-  match entry.event {
+  match entry.says {
     :change(:leave(who)) if who == name => entry.line
     :change(:join(who, _)) if who == name => none
     else => away_since(entries, count - 1, name)
@@ -171,14 +171,14 @@ pub spec fn away_since(entries: [Entry], count: Int, name: Text) -> Int? {
 // Someone joined under a name with this key, or changed to one.
 spec fn was_used(entries: [Entry], key: Text) -> Bool {
   any entry in entries {
-    entry.event is :change(:join(name, _)) | :change(:rename(_, name))
+    entry.says is :change(:join(name, _)) | :change(:rename(_, name))
       and unicode.name_key(name) == key
   }
 }
 
 spec fn join_doubt(entries: [Entry], at: Int) -> Doubt? {
   entry = entries.get(at) else return none
-  :change(:join(name, _)) = entry.event else return none
+  :change(:join(name, _)) = entry.says else return none
   if away_since(entries, at, name) is some(line) { return :former_singer(name, line) }
   if was_used(entries[..at], unicode.name_key(name)) { :used_name(name) } else { none }
 }
@@ -195,7 +195,7 @@ spec fn join_notes(entries: [Entry], count: Int, period: Period) -> [Note] {
 }
 
 fn Names.add(edit self, entry: Entry) {
-  match entry.event {
+  match entry.says {
     :change(:join(name, _)) => {
       _ = @left_at.swap_remove(name)
       _ = @used.add(unicode.name_key(name))
@@ -207,7 +207,7 @@ fn Names.add(edit self, entry: Entry) {
 }
 
 fn Names.doubt_about(self, entry: Entry) -> Doubt? {
-  :change(:join(name, _)) = entry.event else return none
+  :change(:join(name, _)) = entry.says else return none
   if @left_at.get(name) is some(line) { return :former_singer(name, line) }
   if @used.has(unicode.name_key(name)) { :used_name(name) } else { none }
 }
@@ -257,7 +257,7 @@ pub fn repeated_makeups(
   unused_lines = Set.of(not_used.map(ruling => ruling.line))
   var found = List<RepeatedMakeup>(), first_lines = Map<(Date, SingerId, Text), Int>()
   for ruling in resolved {
-    :favour(id, :makeup(title)) = ruling.decision else continue
+    :favour(id, :makeup(title)) = ruling.says else continue
     key = (ruling.date, id, unicode.name_key(title))
     if first_lines.get(key) is some(first_line) {
       if period.has(ruling.date) and not unused_lines.has(ruling.line) {

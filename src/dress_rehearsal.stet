@@ -3,18 +3,18 @@
 import time { Date }
 import ./eligibility { Limits }
 import ./period { Period }
+import ./programme
 import ./register { Entry, Mark }
 import ./rulebook
 import ./ruling_book
 import ./rulings { Ruling }
 import ./whole_register { dates_marked, judgement, own_section }
-import ./programme
 
 // `entries[at]` is a rehearsal on this day of the piece with this key.
 pub spec fn rehearses(entries: [Entry], at: Int, day: Date, key: Text) -> Bool {
   entries.get(at) is some(entry)
     and entry.date == day
-    and entry.event is :rehearsal(rehearsal)
+    and entry.says is :rehearsal(rehearsal)
     and programme.includes(rehearsal.pieces, key)
 }
 
@@ -87,7 +87,7 @@ pub proof fn it_spares_those_who_were_not_expected(
 ) {
   require rulebook.all_fit(entries)
   require every at, entry in entries {
-    if rehearses(entries, at, day, key) and entry.event is :rehearsal(rehearsal) {
+    if rehearses(entries, at, day, key) and entry.says is :rehearsal(rehearsal) {
       rehearsal.marks.size != rulebook.choir_above(entries, at).members.size
         or own_section(entries, at, name) is not some(section)
         or not rehearsal.called.has(section)

@@ -4,6 +4,7 @@ part proofs/fairness
 
 import time { Date }
 import ./absences { Absence }
+import ./dated_file
 import ./eligibility { Limits }
 import ./period { Period }
 import ./register { Entry }
@@ -60,8 +61,7 @@ pub proof fn a_ruling_touches_nobody_else(
   usual: Limits,
   dress: Date?,
 ) {
-  require ruling.decision is :favour(who, _)
-    and ruling_book.meant(entries, ruling.date, who) != name
+  require ruling.says is :favour(who, _) and ruling_book.meant(entries, ruling.date, who) != name
 
   claim judgement(entries, above + [ruling] + below, period, key, name, usual, dress)
     == judgement(entries, above + below, period, key, name, usual, dress)
@@ -84,7 +84,7 @@ pub proof fn a_favour_never_costs_a_place(
   usual: Limits,
   dress: Date?,
 ) {
-  require ruling.decision is :favour(_, _), ruling_book.in_date_order(above + [ruling] + below)
+  require ruling.says is :favour(_, _), dated_file.in_date_order(above + [ruling] + below)
 
   claim if judgement(entries, above + below, period, key, name, usual, dress).may_sing {
     judgement(entries, above + [ruling] + below, period, key, name, usual, dress).may_sing

@@ -35,7 +35,7 @@ pub data BadChange { line: Int, misfit: Misfit }
 // The evening is the rehearsal at `entries[at]`, with the roster that the entries above it give.
 pub spec fn is_evening_at(entries: [Entry], at: Int, evening: Evening) -> Bool {
   entries.get(at) is some(entry)
-    and entry.event is :rehearsal(rehearsal)
+    and entry.says is :rehearsal(rehearsal)
     and evening.rehearsal == rehearsal
     and evening.line == entry.line
     and evening.date == entry.date
@@ -45,7 +45,7 @@ pub spec fn is_evening_at(entries: [Entry], at: Int, evening: Evening) -> Bool {
 // There's one evening for each rehearsal among the first `count` entries, in order, and no other.
 pub spec fn are_evenings(entries: [Entry], count: Int, evenings: [Evening]) -> Bool {
   if count <= 0 or count > entries.size { return evenings.size == 0 }
-  if entries[count - 1].event is :change(_) { return are_evenings(entries, count - 1, evenings) }
+  if entries[count - 1].says is :change(_) { return are_evenings(entries, count - 1, evenings) }
   evenings.size > 0
     and is_evening_at(entries, count - 1, evenings[evenings.size - 1])
     and are_evenings(entries, count - 1, evenings[..evenings.size - 1])
@@ -86,7 +86,7 @@ pub fn History.replay(entries: [Entry]) -> History {
 
 fn History.add(edit self, entry: Entry) {
   // A rehearsal gets the roster as it stands, and no later line alters an evening.
-  claim match entry.event {
+  claim match entry.says {
     :change(_) => @evenings == old @evenings
     :rehearsal(rehearsal) => succeeds
       and @roster == old @roster
@@ -101,7 +101,7 @@ fn History.add(edit self, entry: Entry) {
         ]
   }
 
-  match entry.event {
+  match entry.says {
     :change(change) => @roster.apply(change)
     :rehearsal(rehearsal) => @evenings.push(Evening {
       line: entry.line,

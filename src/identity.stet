@@ -1,10 +1,11 @@
 // Finds the singer that each ruling is about. From then on it goes by their number, and so follows
 // them as their marks do.
+import ./dated_file { BadLine, Dated }
 import ./register { Entry }
 import ./roster { Misfit, Roster, SingerId }
 import ./rulebook { choir_above }
 import ./ruling_book
-import ./rulings { BadRuling, Decision, Ruling }
+import ./rulings { Decision, Ruling }
 
 // `resolved` is the same ruling, with the number of whoever has its name at the end of its day.
 pub spec fn is_resolved(
@@ -13,10 +14,10 @@ pub spec fn is_resolved(
   resolved: Ruling<SingerId>,
 ) -> Bool {
   known = choir_above(entries, ruling_book.count_through(entries, written.date)).known
-  resolved.line == written.line and resolved.date == written.date and match written.decision {
+  resolved.line == written.line and resolved.date == written.date and match written.says {
     :favour(name, favour) =>
-      resolved.decision is :favour(id, same) and same == favour and known.get(id) == name
-    :limits(title, limits) => resolved.decision == :limits(title, limits)
+      resolved.says is :favour(id, same) and same == favour and known.get(id) == name
+    :limits(title, limits) => resolved.says == :limits(title, limits)
   }
 }
 
@@ -31,14 +32,15 @@ pub spec fn are_resolved(
 
 // A name means whoever has it on the roster at the end of the ruling's date.
 pub fn resolve(written: [Ruling<Text>], entries: [Entry]) -> List<Ruling<SingerId>> {
-  proved require ruling_book.in_date_order(written)
+  proved require dated_file.in_date_order(written)
   claim succeeds == every ruling in written { ruling_book.fits(entries, ruling) }
   claim if succeeds { are_resolved(entries, written, result) }
 
   // A refusal names the first ruling that doesn't fit.
-  claim if fails BadRuling(bad) {
+  claim if fails BadLine(bad) {
     any at, ruling in written {
-      ruling.line == bad.line
+      bad.file == :rulings
+        and ruling.line == bad.line
         and not ruling_book.fits(entries, ruling)
         and every above in written[..at] { ruling_book.fits(entries, above) }
     }
@@ -61,7 +63,7 @@ pub fn resolve(written: [Ruling<Text>], entries: [Entry]) -> List<Ruling<SingerI
     while entries.get(done) is some(entry) and entry.date <= ruling.date {
       invariant 0 <= done <= entries.size and current.choir() == choir_above(entries, done)
 
-      if entry.event is :change(change) {
+      if entry.says is :change(change) {
         current.apply(change) catch _ {
           panic("the register has been replayed, so each change fits")
         }
@@ -79,14 +81,14 @@ pub fn resolve(written: [Ruling<Text>], entries: [Entry]) -> List<Ruling<SingerI
 }
 
 fn by_number(ruling: Ruling<Text>, current: Roster) -> Ruling<SingerId> {
-  decision: Decision<SingerId> = match ruling.decision {
+  decision: Decision<SingerId> = match ruling.says {
     :favour(name, favour) => {
       id = current.id_of(name)
-        else fail BadRuling { line: ruling.line, message: Misfit.not_member.message }
+        else fail BadLine { file: :rulings, line: ruling.line, message: Misfit.not_member.message }
       :favour(id, favour)
     }
     :limits(title, limits) => :limits(title, limits)
   }
 
-  Ruling { line: ruling.line, date: ruling.date, decision }
+  Dated { line: ruling.line, date: ruling.date, says: decision }
 }

@@ -11,11 +11,14 @@ const register_text = """
 
 fn id_on(date: Str, name: Str) -> SingerId? {
   written = rulings.parse("2026-08-01 | limits | Gloria | 1 | 0\n{date} | allow | {name} | Gloria")
-  resolved = resolve(written, register.parse(register_text)) catch BadRuling { line: 2, .. } {
+  resolved = resolve(
+    written,
+    register.parse(register_text),
+  ) catch BadLine { file: :rulings, line: 2, .. } {
     return none
   }
 
-  :favour(id, _) = resolved[1].decision else panic("that's an allowance")
+  :favour(id, _) = resolved[1].says else panic("that's an allowance")
   id
 }
 

@@ -5,20 +5,21 @@ import io
 import system
 import time { Date }
 import ./cross_check { CheckError }
+import ./dated_file { BadLine, up_to }
 import ./doubts
 import ./eligibility { Limits, Minimum, Percent }
 import ./history { BadChange, Evening, History }
 import ./identity
 import ./notes/piece_notes
 import ./period { Period }
-import ./register { BadLine, Entry }
+import ./programme { NeverRehearsed }
+import ./register
 import ./report { Notes }
-import ./rulings { BadRuling, Ruling }
+import ./rulings
 import ./spelling
 import ./terms { Terms }
 import ./unused
 import ./whole_register
-import ./programme { NeverRehearsed }
 
 // Reads a choir's attendance register.
 type Command =
@@ -59,14 +60,6 @@ fn Concert.period(self) -> Period {
   claim result.first == @since and result.last == @date
 
   Period { first: @since, last: @date }
-}
-
-spec fn up_to(entries: [Entry], last: Date?) -> [Entry] {
-  entries.filter(entry => last is not some(date) or entry.date <= date)
-}
-
-spec fn rulings_up_to(written: [Ruling<Text>], last: Date?) -> [Ruling<Text>] {
-  written.filter(ruling => last is not some(date) or ruling.date <= date)
 }
 
 // `evenings` are those in the period.
@@ -118,8 +111,8 @@ fn list_concert(text: Str, concert: Concert, rulings_text: Str = "") -> Text {
   claim before report.concert_list(_, _, _, _, noted) {
     register.parse(text) returns parsed
       and rulings.parse(rulings_text) returns ruled
-      and concert.period().is_cut_at(register.dated_lines(parsed), noted.first_ignored_entry)
-      and concert.period().is_cut_at(rulings.dated_lines(ruled), noted.first_ignored_ruling)
+      and dated_file.is_cut_at(parsed, concert.date, noted.first_ignored_entry)
+      and dated_file.is_cut_at(ruled, concert.date, noted.first_ignored_ruling)
   }
 
   // The lines worth checking are looked for from the top of the register to the concert.
@@ -143,7 +136,7 @@ fn list_concert(text: Str, concert: Concert, rulings_text: Str = "") -> Text {
       and rulings.parse(rulings_text) returns ruled
       and whole_register.is_true_list(
         up_to(parsed, concert.date),
-        rulings_up_to(ruled, concert.date),
+        up_to(ruled, concert.date),
         concert.period(),
         pieces,
         singers,
@@ -157,12 +150,10 @@ fn list_concert(text: Str, concert: Concert, rulings_text: Str = "") -> Text {
 
   period = concert.period()
   var entries = register.parse(text)
-  first_ignored_entry = period.first_after(register.dated_lines(entries))
-  if concert.date is some(last) { entries.retain(entry => entry.date <= last) }
+  first_ignored_entry = dated_file.cut_after(edit entries, concert.date)
   history = History.replay(entries)
   var written = rulings.parse(rulings_text)
-  first_ignored_ruling = period.first_after(rulings.dated_lines(written))
-  if concert.date is some(last) { written.retain(ruling => ruling.date <= last) }
+  first_ignored_ruling = dated_file.cut_after(edit written, concert.date)
   resolved = identity.resolve(written, entries)
   evenings = history.evenings.filter(evening => period.has(evening.date))
   cross_check.check(text, period, evenings)
@@ -247,9 +238,8 @@ pub fn main() -> u8 {
   command = cli.read<Command>("choir", reject_repeats: true) catch e { return cli.report(e) }
   output = run(command) catch failure {
     return match failure {
-      BadLine(bad) => report_error(1, "line {bad.line}: {bad.problem.message}")
+      BadLine(bad) => report_error(1, "{bad.file.label} {bad.line}: {bad.message}")
       BadChange(bad) => report_error(1, "line {bad.line}: {bad.misfit.message}")
-      BadRuling(bad) => report_error(1, "rulings line {bad.line}: {bad.message}")
       io.Error(e) => report_error(2, "{e}")
       NotFound(e) => report_error(2, e.message)
       NeverRehearsed(e) => report_error(2, "found no rehearsal of {e.title}")

@@ -1,4 +1,6 @@
-fn event_of(fields: Str) -> Event { parse("2026-09-07 | {fields}")[0].event }
+import ./dated_file { BadLine }
+
+fn event_of(fields: Str) -> Event { parse("2026-09-07 | {fields}")[0].says }
 
 test "each kind of line is read" {
   expect event_of("join | Ann Lee | alto") == :change(:join("Ann Lee", :alto))
@@ -18,7 +20,7 @@ test "each kind of line is read" {
 test "comments, blank lines, CR LF and a byte-order mark are skipped, and lines keep their numbers" {
   entries = parse("\u{feff}# Autumn\r\n \r\n2026-09-07 | leave | Ann\r\n2026-09-07 | leave | Bea")
   expect entries.map(entry => entry.line) == [3, 4]
-  expect entries[0].event == :change(:leave("Ann")) and "{entries[0].date}" == "2026-09-07"
+  expect entries[0].says == :change(:leave("Ann")) and "{entries[0].date}" == "2026-09-07"
 }
 
 const line_kinds: List<Text> = [
@@ -37,18 +39,21 @@ test "what an editor may show as two lines is never read as one" {
 }
 
 test "a mistake is reported with its line" {
-  (written, problem) = each(
-    ("2026-09-07", Problem.bad_fields),
-    ("2026-09-07 | tea | Ann", Problem.bad_fields),
-    ("2026-09-07 | leave | Ann | alto", Problem.bad_fields),
-    ("2026-09-31 | leave | Ann", Problem.bad_date),
-    ("2026-09-07 | join | Ann | treble", Problem.bad_section),
-    ("2026-09-07 | rehearsal | | Gloria | P", Problem.bad_section),
-    ("2026-09-07 | rehearsal | all | Gloria | P?", Problem.bad_mark),
-    ("2026-09-07 | rename | Ann |", Problem.empty_name),
-    ("2026-09-07 | join | \u{a0}\u{200b} | alto", Problem.empty_name),
-    ("2026-08-31 | leave | Ann", Problem.out_of_order),
+  bad_fields = "expected join, leave, move, rename or rehearsal, with its fields"
+  bad_section = "a section is soprano, alto, tenor or bass"
+  empty_name = "a name is empty"
+  (written, message) = each(
+    ("2026-09-07", bad_fields),
+    ("2026-09-07 | tea | Ann", bad_fields),
+    ("2026-09-07 | leave | Ann | alto", bad_fields),
+    ("2026-09-31 | leave | Ann", "expected a date such as 2026-09-07"),
+    ("2026-09-07 | join | Ann | treble", bad_section),
+    ("2026-09-07 | rehearsal | | Gloria | P", bad_section),
+    ("2026-09-07 | rehearsal | all | Gloria | P?", "a mark is P or A"),
+    ("2026-09-07 | rename | Ann |", empty_name),
+    ("2026-09-07 | join | \u{a0}\u{200b} | alto", empty_name),
+    ("2026-08-31 | leave | Ann", "the date is before the one above it"),
   )
   expect parse("2026-09-01 | join | Ann | alto\n{written}") fails BadLine(bad)
-    and bad == BadLine { line: 2, problem }
+    and bad == BadLine { file: :register, line: 2, message }
 }

@@ -4,15 +4,16 @@ import printf
 import time { Date }
 import unicode
 import ./absences { Absence, Status }
+import ./dated_file { Dated }
 import ./doubts { Doubt, Note, RepeatedMakeup }
 import ./eligibility { Limits, Standing }
 import ./history { Evening }
-import ./period { DatedLine }
-import ./register { Section }
+import ./programme { Piece }
+import ./register { Entry, Section }
 import ./roster { Singer }
+import ./rulings { Ruling }
 import ./terms { Terms }
 import ./unused { Lack, Unused }
-import ./programme { Piece }
 
 // What a list points out. None of it changes a verdict, a count or a reason (rule 6).
 pub data Notes {
@@ -21,8 +22,8 @@ pub data Notes {
   doubts: List<Note>,
   repeated_makeups: List<RepeatedMakeup>,
   not_used: List<Unused>,
-  first_ignored_entry: DatedLine?,
-  first_ignored_ruling: DatedLine?,
+  first_ignored_entry: Entry?,
+  first_ignored_ruling: Ruling<Text>?,
 }
 
 fn indented_table(rows: [List<Text>], alignments: [unicode.Align]) -> Text {
@@ -197,12 +198,12 @@ fn rulings_not_used(not_used: [Unused]) -> Text {
   "Rulings not used:\n{lines.join("")}\n"
 }
 
-fn ignored_row(label: Str, first: DatedLine?) -> Text {
+fn ignored_row<T>(label: Str, first: Dated<T>?) -> Text {
   found = first else return ""
   "  {found.date} ({label} {found.line}) and below\n"
 }
 
-fn ignored_after_concert(entry: DatedLine?, ruling: DatedLine?) -> Text {
+fn ignored_after_concert(entry: Entry?, ruling: Ruling<Text>?) -> Text {
   rows = ignored_row("line", entry) + ignored_row("rulings line", ruling)
   if rows.is_empty() { "" } else { "Ignored after the concert:\n{rows}\n" }
 }

@@ -66,12 +66,12 @@ pub spec fn after(choir: Choir, change: Change) -> Choir {
 pub spec fn choir_above(entries: [Entry], count: Int) -> Choir {
   if count <= 0 or count > entries.size { return Choir { members: [], known: [] } }
   above = choir_above(entries, count - 1)
-  if entries[count - 1].event is :change(change) { after(above, change) } else { above }
+  if entries[count - 1].says is :change(change) { after(above, change) } else { above }
 }
 
 pub spec fn fits_at(entries: [Entry], at: Int) -> Bool {
   entries.get(at) is not some(entry)
-    or entry.event is not :change(change)
+    or entry.says is not :change(change)
     or fits(choir_above(entries, at), change)
 }
 
@@ -87,7 +87,7 @@ pub spec fn final_name(entries: [Entry], at: Int, name: Text) -> Text {
   final_name(
     entries,
     at + 1,
-    if entry.event is :change(change) { name_after(change, name) } else { name },
+    if entry.says is :change(change) { name_after(change, name) } else { name },
   )
 }
 
@@ -95,7 +95,7 @@ pub spec fn final_name(entries: [Entry], at: Int, name: Text) -> Text {
 // whose final name is `name`, whatever they were called then, in a section that was called.
 pub spec fn gives_mark(entries: [Entry], at: Int, name: Text, mark: Mark) -> Bool {
   entry = entries.get(at) else return false
-  :rehearsal(rehearsal) = entry.event else return false
+  :rehearsal(rehearsal) = entry.says else return false
   members = choir_above(entries, at).members
   rehearsal.marks.size == members.size and any place, member in members {
     final_name(entries, at, member.name) == name

@@ -9,12 +9,6 @@ import ./register { Entry }
 import ./rulebook
 import ./rulings { Favour, Ruling }
 
-pub spec fn in_date_order(written: [Ruling<Text>]) -> Bool {
-  every later in 0..written.size {
-    every earlier in 0..later { written[earlier].date <= written[later].date }
-  }
-}
-
 // How many of the register's entries have taken effect at the end of this day.
 pub spec fn count_through(entries: [Entry], date: Date) -> Int {
   entries.find_where(entry => entry.date > date) else entries.size
@@ -23,7 +17,7 @@ pub spec fn count_through(entries: [Entry], date: Date) -> Int {
 // The ruling names nobody, or someone who is on the roster at the end of its day.
 pub spec fn fits(entries: [Entry], ruling: Ruling<Text>) -> Bool {
   members = rulebook.choir_above(entries, count_through(entries, ruling.date)).members
-  ruling.decision is not :favour(name, _) or rulebook.position(members, name) is not none
+  ruling.says is not :favour(name, _) or rulebook.position(members, name) is not none
 }
 
 // The final name of whoever has this name at the end of this day.
@@ -39,7 +33,7 @@ pub spec fn grants(entries: [Entry], written: [Ruling<Text>], name: Text) -> [Gr
 }
 
 pub spec fn grant(entries: [Entry], ruling: Ruling<Text>, name: Text) -> Grant? {
-  :favour(who, favour) = ruling.decision else return none
+  :favour(who, favour) = ruling.says else return none
   if meant(entries, ruling.date, who) == name { Grant { date: ruling.date, favour } } else { none }
 }
 
@@ -66,7 +60,7 @@ pub spec fn is_allowed(granted: [Grant], period: Period, key: Text) -> Bool {
 // The last limits for the piece with this key, whatever their date.
 pub spec fn last_limits<Who>(all: [Ruling<Who>], key: Text) -> Limits? {
   last = all.last() else return none
-  if last.decision is :limits(title, limits) and unicode.name_key(title) == key { return limits }
+  if last.says is :limits(title, limits) and unicode.name_key(title) == key { return limits }
   last_limits(all[..all.size - 1], key)
 }
 

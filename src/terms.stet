@@ -3,10 +3,10 @@ import time { Date }
 import unicode
 import ./eligibility { Favours, Limits, Standing }
 import ./period { Period }
+import ./programme { Piece }
 import ./roster { Singer, SingerId }
 import ./ruling_book { Grant }
 import ./rulings { Ruling }
-import ./programme { Piece }
 
 // A piece is found by its title's key.
 pub type Terms {
@@ -19,7 +19,7 @@ pub type Terms {
 }
 
 pub spec fn grant_to(ruling: Ruling<SingerId>, id: SingerId) -> Grant? {
-  :favour(who, favour) = ruling.decision else return none
+  :favour(who, favour) = ruling.says else return none
   if who == id { Grant { date: ruling.date, favour } } else { none }
 }
 
@@ -63,7 +63,7 @@ pub fn Terms.new(
 }
 
 fn Terms.add(edit self, ruling: Ruling<SingerId>, period: Period) {
-  match ruling.decision {
+  match ruling.says {
     :favour(id, :excuse(days)) => @excuses.get_or_insert(id, []).push(days)
     :favour(id, :makeup(title)) => if period.has(ruling.date) {
       @makeups.get_or_insert((id, unicode.name_key(title)), []).push(ruling.date)

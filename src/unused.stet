@@ -6,10 +6,10 @@ import ./attendance
 import ./eligibility
 import ./history { Evening }
 import ./period { Period }
+import ./programme { Piece }
 import ./register { Entry }
 import ./roster { SingerId }
 import ./rulings { Decision, Ruling }
-import ./programme { Piece }
 
 pub type Lack = no_rehearsal(title: Text) | no_mark | nothing_to_make_up | nothing_to_excuse
 pub data Unused { line: Int, date: Date, lack: Lack }
@@ -45,7 +45,7 @@ fn find_early(early: [Ruling<SingerId>], entries: [Entry]) -> List<Unused> {
 
   rehearsed = rehearsed_keys(entries)
   early.filter_map(ruling => {
-    :limits(title, _) = ruling.decision else return none
+    :limits(title, _) = ruling.says else return none
     if rehearsed.has(unicode.name_key(title)) { return none }
     Unused { line: ruling.line, date: ruling.date, lack: :no_rehearsal(title) }
   })
@@ -54,7 +54,7 @@ fn find_early(early: [Ruling<SingerId>], entries: [Entry]) -> List<Unused> {
 fn rehearsed_keys(entries: [Entry]) -> Set<Text> {
   var keys = Set<Text>()
   for entry in entries {
-    if entry.event is :rehearsal(rehearsal) { keys.extend(rehearsal.pieces.map(unicode.name_key)) }
+    if entry.says is :rehearsal(rehearsal) { keys.extend(rehearsal.pieces.map(unicode.name_key)) }
   }
 
   keys
@@ -79,7 +79,7 @@ fn find_in_period(in_period: [Ruling<SingerId>], evenings: [Evening]) -> List<Un
 }
 
 fn Search.lack(edit self, ruling: Ruling<SingerId>) -> Lack? {
-  match ruling.decision {
+  match ruling.says {
     :favour(id, :excuse(days)) => @excuse_lack(id, days)
     :favour(id, :makeup(title)) => @piece_lack(id, title, makeup_day: ruling.date)
     :favour(id, :allow(title)) => @piece_lack(id, title, makeup_day: none)

@@ -9,13 +9,13 @@ import ./eligibility { Limits, Standing }
 import ./history { Evening, History }
 import ./identity
 import ./period { Period }
+import ./programme { Piece }
 import ./register { Change, Entry, Mark, Section }
 import ./roster { Singer, SingerId }
 import ./rulebook { Choir, choir_above, final_name }
 import ./ruling_book { Judgement }
 import ./rulings { Ruling }
 import ./terms { Terms }
-import ./programme { Piece }
 
 // Rule 1. The marks that the program finds under a singer's number are the ones that the
 // register gave them, under any of their names and in any of their sections, and nobody else's.
@@ -44,7 +44,7 @@ pub proof fn marks_follow_their_singer(
 // `entries[at]`. It's none before they join, and while they're away. It looks at no roster.
 pub spec fn own_section(entries: [Entry], at: Int, name: Text) -> Section? {
   if at <= 0 or at > entries.size { return none }
-  match entries[at - 1].event {
+  match entries[at - 1].says {
     :change(:join(who, section)) | :change(:move(who, section))
       if final_name(entries, at, who) == name => section
     :change(:leave(who)) if final_name(entries, at, who) == name => none
@@ -58,7 +58,7 @@ pub proof fn only_called_members_are_marked(entries: [Entry], at: Size, name: Te
   require rulebook.all_fit(entries), rulebook.gives_mark(entries, at, name, mark)
 
   claim own_section(entries, at, name) is some(section)
-    and entries[at].event is :rehearsal(rehearsal)
+    and entries[at].says is :rehearsal(rehearsal)
     and rehearsal.called.has(section)
 
   members_follow_their_lines(entries, at)
@@ -68,7 +68,7 @@ pub proof fn only_called_members_are_marked(entries: [Entry], at: Size, name: Te
 // earlier marks without that note, and nobody who starts with no marks has it.
 pub proof fn notes_know_who_returns(entries: [Entry], at: Size, name: Text) {
   require rulebook.all_fit(entries), at < entries.size
-  require entries[at].event is :change(:join(who, _)) and who == name
+  require entries[at].says is :change(:join(who, _)) and who == name
 
   claim (doubts.away_since(entries, at, name) is not none)
     == choir_above(entries, at).known.has(name)
@@ -89,7 +89,7 @@ pub spec fn dates_marked(
   if count <= 0 or count > entries.size { return [] }
   entry = entries[count - 1]
   earlier = dates_marked(entries, count - 1, period, key, name, mark)
-  counts = entry.event is :rehearsal(rehearsal)
+  counts = entry.says is :rehearsal(rehearsal)
     and period.has(entry.date)
     and programme.includes(rehearsal.pieces, key)
     and rulebook.gives_mark(entries, count - 1, name, mark)

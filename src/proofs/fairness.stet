@@ -7,7 +7,7 @@ proof fn favours_set_no_limits(
   below: [Ruling<Text>],
   key: Text,
 ) {
-  require ruling.decision is :favour(_, _)
+  require ruling.says is :favour(_, _)
 
   claim ruling_book.last_limits(above + [ruling] + below, key)
     == ruling_book.last_limits(above + below, key)
@@ -48,7 +48,7 @@ spec fn grants_in_order(granted: [Grant]) -> Bool {
 }
 
 proof fn grants_keep_order(entries: [Entry], written: [Ruling<Text>], name: Text) {
-  require ruling_book.in_date_order(written)
+  require dated_file.in_date_order(written)
 
   claim grants_in_order(ruling_book.grants(entries, written, name))
 }

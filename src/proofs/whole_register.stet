@@ -36,9 +36,7 @@ proof fn always_sound(entries: [Entry], at: Int) {
 
   if at > 0 {
     always_sound(entries, at - 1)
-    if entries[at - 1].event is :change(change) {
-      stays_sound(choir_above(entries, at - 1), change)
-    }
+    if entries[at - 1].says is :change(change) { stays_sound(choir_above(entries, at - 1), change) }
   }
 }
 
@@ -66,7 +64,7 @@ proof fn members_follow_their_lines(entries: [Entry], at: Int) {
     always_sound(entries, at - 1)
     always_sound(entries, at)
     prove rulebook.fits_at(entries, at - 1)
-    if entries[at - 1].event is :change(:join(who, _))
+    if entries[at - 1].says is :change(:join(who, _))
         | :change(:move(who, _))
         | :change(:leave(who)) {
       prove choir_above(entries, at).known.has(who)
@@ -113,7 +111,7 @@ proof fn dates_agree(
     == dates_marked(entries, count, period, key, replayed.roster.names[id], mark)
 
   if count > 0 {
-    if entries[count - 1].event is :change(_) {
+    if entries[count - 1].says is :change(_) {
       dates_agree(entries, replayed, count - 1, evenings, period, key, id, mark)
     } else {
       last = evenings.size - 1
@@ -141,7 +139,7 @@ proof fn grants_agree(
   if written.size > 0 {
     last = written.size - 1
     grants_agree(entries, replayed, written[..last], resolved[..last], id)
-    if resolved[last].decision is :favour(who, _) {
+    if resolved[last].says is :favour(who, _) {
       numbers_last(entries, ruling_book.count_through(entries, written[last].date), who)
     }
   }
