@@ -10,100 +10,80 @@ import ./period { Period }
 import ./register { Entry }
 import ./ruling_book { Grant, count, is_excused, settled }
 import ./rulings { Ruling }
-import ./whole_register { dates_marked, judgement, missed_dress, limits_for }
+import ./whole_register { Question, judgement }
 
 // Rule 4. Whatever the rulings, nobody may sing a piece without a counted mark of present for it.
-pub proof fn nobody_sings_unrehearsed(
-  entries: [Entry],
-  written: [Ruling<Text>],
-  period: Period,
-  key: Text,
-  name: Text,
-  usual: Limits,
-  dress: Date?,
-) {
-  require dates_marked(entries, entries.size, period, key, name, :present).size == 0
+pub proof fn nobody_sings_unrehearsed(question: Question) {
+  require question.dates(:present).size == 0
 
-  claim not judgement(entries, written, period, key, name, usual, dress).may_sing
+  claim not judgement(question).may_sing
 }
 
 // With no rulings, every absence is missed, and a singer may sing exactly when their marks reach
 // both limits and they didn't miss the dress rehearsal.
-pub proof fn marks_alone_decide_without_rulings(
-  entries: [Entry],
-  period: Period,
-  key: Text,
-  name: Text,
-  usual: Limits,
-  dress: Date?,
-) {
-  spec present = dates_marked(entries, entries.size, period, key, name, :present).size
-  spec absent = dates_marked(entries, entries.size, period, key, name, :absent).size
-  spec judged = judgement(entries, [], period, key, name, usual, dress)
+pub proof fn marks_alone_decide_without_rulings(question: Question) {
+  require question.written == []
 
-  claim every absence in judged.absences { absence.status == :missed }
-  claim judged.may_sing
-    == (present >= usual.minimum
-      and 100 * present >= usual.percent * (present + absent)
-      and not missed_dress(entries, period, key, name, dress))
+  spec present = question.dates(:present).size
+  spec absent = question.dates(:absent).size
+
+  claim every absence in judgement(question).absences { absence.status == :missed }
+  claim judgement(question).may_sing
+    == (present >= question.usual.minimum
+      and 100 * present >= question.usual.percent * (present + absent)
+      and not question.missed_dress())
 }
 
-// Rule 9. A ruling about someone else could be struck out, and a singer would have the same
-// verdict, the same absences and the same limits.
+// Rule 9. With or without a ruling about someone else, a singer has the same verdict, the same
+// absences and the same limits.
 pub proof fn a_ruling_touches_nobody_else(
-  entries: [Entry],
+  question: Question,
   above: [Ruling<Text>],
   ruling: Ruling<Text>,
   below: [Ruling<Text>],
-  period: Period,
-  key: Text,
-  name: Text,
-  usual: Limits,
-  dress: Date?,
 ) {
-  require ruling.says is :favour(who, _) and ruling_book.meant(entries, ruling.date, who) != name
+  spec with_ruling = Question { ..question, written: above + [ruling] + below }
 
-  claim judgement(entries, above + [ruling] + below, period, key, name, usual, dress)
-    == judgement(entries, above + below, period, key, name, usual, dress)
-  claim limits_for(above + [ruling] + below, key, usual) == limits_for(above + below, key, usual)
+  require question.written == above + below
+  require ruling.says is :favour(who, _)
+    and ruling_book.meant(question.entries, ruling.date, who) != question.name
 
-  favours_set_no_limits(above, ruling, below, key)
-  grants_split(entries, above, ruling, below, name)
+  claim judgement(with_ruling) == judgement(question)
+  claim with_ruling.limits() == question.limits()
+
+  favours_set_no_limits(above, ruling, below, question.key)
+  grants_split(question.entries, above, ruling, below, question.name)
 }
 
 // Rule 10. Wherever an excuse, a make-up or an allowance is added to the file, and whoever it's
 // for, everyone who could sing a piece still may.
 pub proof fn a_favour_never_costs_a_place(
-  entries: [Entry],
+  question: Question,
   above: [Ruling<Text>],
   ruling: Ruling<Text>,
   below: [Ruling<Text>],
-  period: Period,
-  key: Text,
-  name: Text,
-  usual: Limits,
-  dress: Date?,
 ) {
-  require ruling.says is :favour(_, _), dated_file.in_date_order(above + [ruling] + below)
+  spec with_ruling = Question { ..question, written: above + [ruling] + below }
 
-  claim if judgement(entries, above + below, period, key, name, usual, dress).may_sing {
-    judgement(entries, above + [ruling] + below, period, key, name, usual, dress).may_sing
-  }
+  require question.written == above + below
+  require ruling.says is :favour(_, _), dated_file.in_date_order(with_ruling.written)
 
-  favours_set_no_limits(above, ruling, below, key)
-  grants_split(entries, above, ruling, below, name)
-  grants_keep_order(entries, above + [ruling] + below, name)
-  if ruling_book.grant(entries, ruling, name) is some(added) {
+  claim if judgement(question).may_sing { judgement(with_ruling).may_sing }
+
+  favours_set_no_limits(above, ruling, below, question.key)
+  grants_split(question.entries, above, ruling, below, question.name)
+  grants_keep_order(question.entries, with_ruling.written, question.name)
+  if ruling_book.grant(question.entries, ruling, question.name) is some(added) {
     a_grant_never_hurts(
-      dates_marked(entries, entries.size, period, key, name, :present).size,
-      dates_marked(entries, entries.size, period, key, name, :absent),
-      missed_dress(entries, period, key, name, dress),
-      ruling_book.grants(entries, above, name),
+      question.dates(:present).size,
+      question.dates(:absent),
+      question.missed_dress(),
+      ruling_book.grants(question.entries, above, question.name),
       added,
-      ruling_book.grants(entries, below, name),
-      period,
-      key,
-      limits_for(above + below, key, usual),
+      ruling_book.grants(question.entries, below, question.name),
+      question.period,
+      question.key,
+      question.limits(),
     )
   }
 }

@@ -13,7 +13,7 @@ import ./programme { Piece }
 import ./register { Change, Entry, Mark, Section }
 import ./roster { Singer, SingerId }
 import ./rulebook { Choir, choir_above, final_name }
-import ./ruling_book { Judgement }
+import ./ruling_book { Grant, Judgement }
 import ./rulings { Ruling }
 import ./terms { Terms }
 
@@ -76,9 +76,21 @@ pub proof fn notes_know_who_returns(entries: [Entry], at: Size, name: Text) {
   former_singers_are_away(entries, at, name)
 }
 
+// May this singer sing this piece? These are all that the answer depends on. The singer goes by
+// their final name, and the piece by its title's key.
+pub spec data Question {
+  entries: List<Entry>,
+  written: List<Ruling<Text>>,
+  period: Period,
+  key: Text,
+  name: Text,
+  usual: Limits,
+  dress: Date?,
+}
+
 // The dates of the rehearsals among the first `count` entries that are in the period, have the
 // piece with this key, and give the singer this mark.
-pub spec fn dates_marked(
+spec fn dates_marked(
   entries: [Entry],
   count: Int,
   period: Period,
@@ -96,61 +108,43 @@ pub spec fn dates_marked(
   if counts { earlier + [entry.date] } else { earlier }
 }
 
-// On the day of the dress rehearsal, the singer has a mark of absent for the piece with this key,
-// and no mark of present for it.
-pub spec fn missed_dress(
-  entries: [Entry],
-  period: Period,
-  key: Text,
-  name: Text,
-  dress: Date?,
-) -> Bool {
-  dress is some(day)
-    and dates_marked(entries, entries.size, period, key, name, :absent).has(day)
-    and not dates_marked(entries, entries.size, period, key, name, :present).has(day)
+// The dates of the singer's counted marks of this kind for the piece.
+pub spec fn Question.dates(self, mark: Mark) -> [Date] { @dates_above(@entries.size, mark) }
+
+pub spec fn Question.dates_above(self, count: Int, mark: Mark) -> [Date] {
+  dates_marked(@entries, count, @period, @key, @name, mark)
 }
 
-// The limits for the piece with this key: those of its last ruling, or else the options.
-pub spec fn limits_for(written: [Ruling<Text>], key: Text, usual: Limits) -> Limits {
-  ruling_book.last_limits(written, key) else usual
+// On the day of the dress rehearsal, the singer has a mark of absent for the piece, and no mark of
+// present for it.
+pub spec fn Question.missed_dress(self) -> Bool {
+  @dress is some(day) and @dates(:absent).has(day) and not @dates(:present).has(day)
 }
 
-// What the register's lines and the rulings' lines make of one singer and one piece.
-pub spec fn judgement(
-  entries: [Entry],
-  written: [Ruling<Text>],
-  period: Period,
-  key: Text,
-  name: Text,
-  usual: Limits,
-  dress: Date?,
-) -> Judgement {
+// The piece's limits are those of its last ruling, or else the options.
+pub spec fn Question.limits(self) -> Limits { ruling_book.last_limits(@written, @key) else @usual }
+
+pub spec fn Question.grants(self) -> [Grant] { ruling_book.grants(@entries, @written, @name) }
+
+// What the register's lines and the rulings' lines make of the singer and the piece.
+pub spec fn judgement(question: Question) -> Judgement {
   ruling_book.judge(
-    dates_marked(entries, entries.size, period, key, name, :present).size,
-    dates_marked(entries, entries.size, period, key, name, :absent),
-    missed_dress(entries, period, key, name, dress),
-    ruling_book.grants(entries, written, name),
-    period,
-    key,
-    limits_for(written, key, usual),
+    question.dates(:present).size,
+    question.dates(:absent),
+    question.missed_dress(),
+    question.grants(),
+    question.period,
+    question.key,
+    question.limits(),
   )
 }
 
-// The standing has the rehearsals that the register's lines say the singer attended and missed,
-// and the absences and the verdict that the rulings make of those.
-pub spec fn is_true_standing(
-  entries: [Entry],
-  written: [Ruling<Text>],
-  period: Period,
-  key: Text,
-  name: Text,
-  usual: Limits,
-  dress: Date?,
-  standing: Standing,
-) -> Bool {
-  judged = judgement(entries, written, period, key, name, usual, dress)
-  standing.tally.present == dates_marked(entries, entries.size, period, key, name, :present).size
-    and standing.tally.absent_on == dates_marked(entries, entries.size, period, key, name, :absent)
+// The standing has the marks that the register's lines give the singer, and the absences and the
+// verdict that the rulings make of those.
+pub spec fn is_true_standing(question: Question, standing: Standing) -> Bool {
+  judged = judgement(question)
+  standing.tally.present == question.dates(:present).size
+    and standing.tally.absent_on == question.dates(:absent)
     and standing.absences == judged.absences
     and (standing.shortfall is none) == judged.is_enough
     and standing.missed_dress == judged.missed_dress
@@ -171,9 +165,17 @@ pub spec fn is_true_list(
     every singer in singers {
       if unicode.name_key(piece.title) returns key
           and given.standing(piece, singer) returns standing {
-        is_true_standing(
-          entries, written, period, key, singer.name, given.usual, given.dress, standing,
-        )
+        question = Question {
+          entries,
+          written,
+          period,
+          key,
+          name: singer.name,
+          usual: given.usual,
+          dress: given.dress,
+        }
+
+        is_true_standing(question, standing)
       }
     }
   }
@@ -206,9 +208,17 @@ pub proof fn list_is_true(
     every singer in singers {
       if unicode.name_key(piece.title) returns key
           and given.standing(piece, singer) returns standing {
-        is_true_standing(
-          entries, written, period, key, singer.name, given.usual, given.dress, standing,
-        )
+        question = Question {
+          entries,
+          written,
+          period,
+          key,
+          name: singer.name,
+          usual: given.usual,
+          dress: given.dress,
+        }
+
+        is_true_standing(question, standing)
       }
     }
   } by {

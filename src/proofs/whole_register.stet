@@ -182,7 +182,17 @@ proof fn standing_is_true(
   require ruling_book.last_limits(resolved, key) == ruling_book.last_limits(written, key)
 
   claim if given.standing(piece, singer) returns standing {
-    is_true_standing(entries, written, period, key, singer.name, given.usual, given.dress, standing)
+    question = Question {
+      entries,
+      written,
+      period,
+      key,
+      name: singer.name,
+      usual: given.usual,
+      dress: given.dress,
+    }
+
+    is_true_standing(question, standing)
   }
 
   terms.standing_is_judged(given, resolved, period, key, piece, singer)
