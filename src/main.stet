@@ -13,6 +13,7 @@ import ./identity
 import ./notes/piece_notes
 import ./period { Period }
 import ./programme { NeverRehearsed }
+import ./records { Records }
 import ./register
 import ./report { Notes }
 import ./rulings
@@ -75,7 +76,7 @@ fn check_dress(day: Date, period: Period, evenings: [Evening]) {
   }
 }
 
-fn list_concert(text: Str, concert: Concert, rulings_text: Str = "") -> Text {
+fn list_concert(text: Str, rulings_text: Str, concert: Concert) -> Text {
   // The list is made only from evenings that passed the check against the old reader.
   claim before programme.select(counted, titles) {
     titles == concert.pieces.map(spelling.tidy)
@@ -148,38 +149,32 @@ fn list_concert(text: Str, concert: Concert, rulings_text: Str = "") -> Text {
     any report.concert_list(_, _, _, _, _) returned list { result == list }
   }
 
-  period = concert.period()
-  var entries = register.parse(text)
-  first_ignored_entry = dated_file.cut_after(edit entries, concert.date)
-  history = History.replay(entries)
-  var written = rulings.parse(rulings_text)
-  first_ignored_ruling = dated_file.cut_after(edit written, concert.date)
-  resolved = identity.resolve(written, entries)
-  evenings = history.evenings.filter(evening => period.has(evening.date))
-  cross_check.check(text, period, evenings)
+  records = Records.read(text, rulings_text, concert.period())
+  (period, evenings) = (records.period, records.evenings)
   if concert.dress is some(day) { check_dress(day, period, evenings) }
 
   pieces = programme.select(evenings, concert.pieces.map(spelling.tidy))
   if pieces.is_empty() { fail NotFound { message: "found no rehearsal of any piece" } }
   limits = Limits { minimum: concert.minimum, percent: concert.percent }
-  terms = Terms.new(limits, concert.dress, resolved, period)
-  singers = history.roster.singers()
+  terms = Terms.new(limits, concert.dress, records.resolved, period)
+  singers = records.history.roster.singers()
   proof whole_register.list_is_true(
-    entries, history, written, resolved, period, pieces, singers, terms,
+    records.entries, records.history, records.written, records.resolved, period, pieces, singers,
+    terms,
   )
   if concert.dress is some(day) {
     proof piece_notes.day_is_accounted_for(evenings, pieces, day)
   }
 
-  not_used = unused.find(resolved, entries, period, evenings)
+  not_used = unused.find(records.resolved, records.entries, period, evenings)
   notes = Notes {
     not_at_dress: if concert.dress is some(day) { piece_notes.lacking_on(day, pieces) } else { [] },
     left_out: piece_notes.left_out(evenings, pieces),
-    doubts: doubts.find(entries, period, evenings),
-    repeated_makeups: doubts.repeated_makeups(resolved, period, not_used),
+    doubts: doubts.find(records.entries, period, evenings),
+    repeated_makeups: doubts.repeated_makeups(records.resolved, period, not_used),
     not_used,
-    first_ignored_entry,
-    first_ignored_ruling,
+    first_ignored_entry: records.first_ignored_entry,
+    first_ignored_ruling: records.first_ignored_ruling,
   }
 
   report.concert_list(evenings, pieces, singers, terms, notes)
@@ -202,7 +197,7 @@ fn show_evening(text: Str, date: Date) -> Text {
 fn run(command: Command) -> Text {
   // The answer to `list` is the list for the texts that were read and the options that were given.
   claim if succeeds and command is :list(_, asked) {
-    any list_concert(text, concert, rulings_text) returned list {
+    any list_concert(text, rulings_text, concert) returned list {
       result == list
         and concert == asked
         and (any io.read_text(_, _) returned read { read == text })
@@ -223,7 +218,7 @@ fn run(command: Command) -> Text {
         ""
       }
 
-      list_concert(text, concert, rulings_text)
+      list_concert(text, rulings_text, concert)
     }
     :evening(file, date) => show_evening(io.read_text(file.path()), date)
   }

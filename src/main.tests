@@ -48,7 +48,7 @@ fn bytes_to_list(pieces: Size, singers: Size, has_rulings: Bool) -> Int {
       """)
     .join("\n")
   concert = Concert { date: none, since: none, pieces: ["Piece 0"] }
-  sim.bytes_allocated(() => { _ = list_concert(text, concert, rulings_text) })
+  sim.bytes_allocated(() => { _ = list_concert(text, rulings_text, concert) })
 }
 
 // Rule 8. A copy of the roster, or just of the marks, for each piece would take at least a byte
