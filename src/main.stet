@@ -6,20 +6,18 @@ import system
 import time { Date }
 import ./cross_check { CheckError }
 import ./dated_file { BadLine, up_to }
-import ./doubts
 import ./eligibility { Limits, Minimum, Percent }
 import ./history { BadChange, Evening, History }
 import ./identity
-import ./notes/piece_notes
+import ./notes/notes { Notes }
 import ./period { Period }
 import ./programme { NeverRehearsed }
 import ./records { Records }
 import ./register
-import ./report { Notes }
+import ./report
 import ./rulings
 import ./spelling
 import ./terms { Terms }
-import ./unused
 import ./whole_register
 
 // Reads a choir's attendance register.
@@ -89,11 +87,6 @@ fn list_concert(text: Str, rulings_text: Str, concert: Concert) -> Text {
     any programme.select(source, _) returned found { source == counted and found == listed }
   }
 
-  // Rule 7. Each piece of those evenings is listed or named as also rehearsed, and never both.
-  claim before report.concert_list(counted, listed, _, _, noted) {
-    piece_notes.accounts_for_each_piece(counted, listed, noted.left_out)
-  }
-
   // There's no list for a dress rehearsal that isn't among those evenings.
   claim before report.concert_list(counted, _, _, _, _) {
     if concert.dress is some(day) {
@@ -101,30 +94,13 @@ fn list_concert(text: Str, rulings_text: Str, concert: Concert) -> Text {
     }
   }
 
-  // Rule 12. Each listed piece has a counted rehearsal that day or is named, and never both.
+  // The notes are true of the two texts, the listed pieces and the dress rehearsal.
   claim before report.concert_list(counted, listed, _, _, noted) {
-    if concert.dress is some(day) {
-      piece_notes.accounts_for_day(counted, listed, day, noted.not_at_dress)
+    any Records.read(_, _, _) returned records {
+      records.are_from(text, rulings_text, concert.period())
+        and records.evenings == counted
+        and noted.are_true(records, listed, concert.dress)
     }
-  }
-
-  // No line is ignored in silence. Those after the concert are just the named one and those below.
-  claim before report.concert_list(_, _, _, _, noted) {
-    register.parse(text) returns parsed
-      and rulings.parse(rulings_text) returns ruled
-      and dated_file.is_cut_at(parsed, concert.date, noted.first_ignored_entry)
-      and dated_file.is_cut_at(ruled, concert.date, noted.first_ignored_ruling)
-  }
-
-  // The lines worth checking are looked for from the top of the register to the concert.
-  claim before doubts.find(lines, dates, _) {
-    dates == concert.period()
-      and register.parse(text) returns parsed
-      and lines == up_to(parsed, concert.date)
-  }
-
-  claim before report.concert_list(counted, _, _, _, noted) {
-    any doubts.find(_, _, source) returned found { source == counted and found == noted.doubts }
   }
 
   // It's for the roster of the concert's day, with the limits and the dress rehearsal that were
@@ -162,21 +138,8 @@ fn list_concert(text: Str, rulings_text: Str, concert: Concert) -> Text {
     records.entries, records.history, records.written, records.resolved, period, pieces, singers,
     terms,
   )
-  if concert.dress is some(day) {
-    proof piece_notes.day_is_accounted_for(evenings, pieces, day)
-  }
 
-  not_used = unused.find(records.resolved, records.entries, period, evenings)
-  notes = Notes {
-    not_at_dress: if concert.dress is some(day) { piece_notes.lacking_on(day, pieces) } else { [] },
-    left_out: piece_notes.left_out(evenings, pieces),
-    doubts: doubts.find(records.entries, period, evenings),
-    repeated_makeups: doubts.repeated_makeups(records.resolved, period, not_used),
-    not_used,
-    first_ignored_entry: records.first_ignored_entry,
-    first_ignored_ruling: records.first_ignored_ruling,
-  }
-
+  notes = Notes.gather(records, pieces, concert.dress)
   report.concert_list(evenings, pieces, singers, terms, notes)
 }
 

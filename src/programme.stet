@@ -16,6 +16,13 @@ pub spec fn evenings_of(evenings: [Evening], key: Text) -> [Evening] {
   evenings.filter(evening => includes(evening.rehearsal.pieces, key))
 }
 
+// Each piece has its own evenings once, in order, and no others.
+pub spec fn are_pieces_of(pieces: [Piece], evenings: [Evening]) -> Bool {
+  every piece in pieces {
+    if unicode.name_key(piece.title) returns key { piece.evenings == evenings_of(evenings, key) }
+  }
+}
+
 // Finds the pieces by their titles' keys, in the order that they were first rehearsed.
 pub fn pieces_by_key(evenings: [Evening]) -> Map<Text, Piece> {
   claim is_keyed(result)

@@ -4,35 +4,21 @@ import printf
 import time { Date }
 import unicode
 import ./absences { Absence, Status }
-import ./dated_file { Dated }
-import ./doubts { Doubt, Note, RepeatedMakeup }
 import ./eligibility { Limits, Standing }
 import ./history { Evening }
+import ./notes/line_note { LineNote }
+import ./notes/notes { Notes }
 import ./programme { Piece }
-import ./register { Entry, Section }
+import ./register { Section }
 import ./roster { Singer }
-import ./rulings { Ruling }
 import ./terms { Terms }
-import ./unused { Lack, Unused }
-
-// What a list points out. None of it changes a verdict, a count or a reason (rule 6).
-pub data Notes {
-  not_at_dress: List<Text>,
-  left_out: List<Text>,
-  doubts: List<Note>,
-  repeated_makeups: List<RepeatedMakeup>,
-  not_used: List<Unused>,
-  first_ignored_entry: Entry?,
-  first_ignored_ruling: Ruling<Text>?,
-}
 
 fn indented_table(rows: [List<Text>], alignments: [unicode.Align]) -> Text {
   unicode.format_table(rows, alignments).lines().map(line => "  {line}\n").join("")
 }
 
-fn miscount(evening: Evening) -> Text {
-  marks = evening.rehearsal.marks.size.with_noun("mark")
-  "{marks} for {evening.singers.size.with_noun("singer")}"
+fn miscount(marks: Size, singers: Size) -> Text {
+  "{marks.with_noun("mark")} for {singers.with_noun("singer")}"
 }
 
 // Shows who held each position, and their marks unless the number of marks is wrong.
@@ -47,7 +33,9 @@ pub fn positions(evening: Evening) -> Text {
   pieces: Text = if rehearsal.pieces.is_empty() { "no pieces" } else { rehearsal.pieces.join("; ") }
   var text =
     "{evening.date} (line {evening.line}), {called}: {printf.replace_control_chars(pieces)}\n"
-  if evening.is_miscounted() { text.add("Not counted: {miscount(evening)}\n") }
+  if evening.is_miscounted() {
+    text.add("Not counted: {miscount(rehearsal.marks.size, evening.singers.size)}\n")
+  }
 
   var rows = List<List<Text>>()
   for at, singer in evening.singers {
@@ -145,77 +133,45 @@ fn introduction(limits: Limits, dress: Date?, not_at_dress: [Text]) -> Text {
   "{text}That day has no counted rehearsal of: {title_list(not_at_dress)}\n"
 }
 
-fn line_row(date: Date, line: Int, remark: Str) -> Text {
-  "  {date} (line {line}): {printf.replace_control_chars(remark)}\n"
-}
-
-// This paragraph and those below end with their blank line, and are empty if there's nothing to
-// say.
+// This and `paragraph` end with a blank line, and are empty if there's nothing to say.
 fn also_rehearsed(titles: [Text]) -> Text {
   if titles.is_empty() { return "" }
   "Also rehearsed: {title_list(titles)}\n\n"
 }
 
-fn not_counted(evenings: [Evening]) -> Text {
-  miscounted = evenings.filter(evening => evening.is_miscounted())
-  if miscounted.is_empty() { return "" }
-  lines = miscounted.map(evening => line_row(evening.date, evening.line, miscount(evening)))
-  "Not counted for or against anyone:\n{lines.join("")}\n"
-}
-
-fn wording(doubt: Doubt) -> Text {
-  match doubt {
-    :may_repeat(line) => "may repeat line {line}, and both count"
-    :former_singer(name, left_at) => "{name} is taken for the singer who left at line {left_at}"
-    :used_name(name) => "{name} is taken for a newcomer, though that name was used before"
+// What follows the date and the line in a note's row.
+fn wording(note: LineNote) -> Text {
+  match note.remark {
+    :miscounted(marks, singers) => ": {miscount(marks, singers)}"
+    :may_repeat(line) => ": may repeat {note.file.label} {line}, and both count"
+    :former_singer(name, left_at) => ": {name} is taken for the singer who left at line {left_at}"
+    :used_name(name) => ": {name} is taken for a newcomer, though that name was used before"
+    :no_rehearsal(title) => ": no rehearsal of {title}"
+    :no_mark => ": no mark of present"
+    :nothing_to_make_up => ": no absence to make up"
+    :nothing_to_excuse => ": no absence to excuse"
+    :first_ignored => " and below"
   }
 }
 
-fn makeup_row(repeat: RepeatedMakeup) -> Text {
-  remark = "may repeat rulings line {repeat.first_line}, and both count"
-  "  {repeat.date} (rulings line {repeat.line}): {remark}\n"
-}
+// Under a heading that names the file, a row says just "line".
+fn paragraph(heading: Str, notes: [LineNote], heading_names_file: Bool = false) -> Text {
+  if notes.is_empty() { return "" }
+  rows = notes.map(note => {
+    label = if heading_names_file { "line" } else { note.file.label }
+    "  {note.date} ({label} {note.line}){printf.replace_control_chars(wording(note))}\n"
+  })
 
-fn worth_checking(notes: [Note], makeups: [RepeatedMakeup]) -> Text {
-  lines =
-    notes.map(note => line_row(note.date, note.line, wording(note.doubt))) + makeups.map(makeup_row)
-  if lines.is_empty() { return "" }
-  "Worth checking:\n{lines.join("")}\n"
-}
-
-fn lack_wording(lack: Lack) -> Text {
-  match lack {
-    :no_rehearsal(title) => "no rehearsal of {title}"
-    :no_mark => "no mark of present"
-    :nothing_to_make_up => "no absence to make up"
-    :nothing_to_excuse => "no absence to excuse"
-  }
-}
-
-fn rulings_not_used(not_used: [Unused]) -> Text {
-  if not_used.is_empty() { return "" }
-  lines = not_used.map(ruling => line_row(ruling.date, ruling.line, lack_wording(ruling.lack)))
-  "Rulings not used:\n{lines.join("")}\n"
-}
-
-fn ignored_row<T>(label: Str, first: Dated<T>?) -> Text {
-  found = first else return ""
-  "  {found.date} ({label} {found.line}) and below\n"
-}
-
-fn ignored_after_concert(entry: Entry?, ruling: Ruling<Text>?) -> Text {
-  rows = ignored_row("line", entry) + ignored_row("rulings line", ruling)
-  if rows.is_empty() { "" } else { "Ignored after the concert:\n{rows}\n" }
+  "{heading}:\n{rows.join("")}\n"
 }
 
 fn footnotes(evenings: [Evening], notes: Notes) -> Text {
-  checked = "Checked {evenings.size.with_noun("evening")} against the old reader.\n"
-  also_rehearsed(notes.left_out)
-    + not_counted(evenings)
-    + worth_checking(notes.doubts, notes.repeated_makeups)
-    + rulings_not_used(notes.not_used)
-    + ignored_after_concert(notes.first_ignored_entry, notes.first_ignored_ruling)
-    + checked
+  also_rehearsed(notes.also_rehearsed)
+    + paragraph("Not counted for or against anyone", notes.not_counted)
+    + paragraph("Worth checking", notes.worth_checking)
+    + paragraph("Rulings not used", notes.not_used, heading_names_file: true)
+    + paragraph("Ignored after the concert", notes.ignored)
+    + "Checked {evenings.size.with_noun("evening")} against the old reader.\n"
 }
 
 // `evenings` have all passed the check against the old reader, as the last line says.

@@ -4,10 +4,10 @@ part proofs/whole_register
 import time { Date }
 import unicode
 import ./attendance
-import ./doubts
 import ./eligibility { Limits, Standing }
 import ./history { Evening, History }
 import ./identity
+import ./notes/register_notes
 import ./period { Period }
 import ./programme { Piece }
 import ./register { Change, Entry, Mark, Section }
@@ -70,7 +70,7 @@ pub proof fn notes_know_who_returns(entries: [Entry], at: Size, name: Text) {
   require rulebook.all_fit(entries), at < entries.size
   require entries[at].says is :change(:join(who, _)) and who == name
 
-  claim (doubts.away_since(entries, at, name) is not none)
+  claim (register_notes.away_since(entries, at, name) is not none)
     == choir_above(entries, at).known.has(name)
 
   former_singers_are_away(entries, at, name)
@@ -196,11 +196,7 @@ pub proof fn list_is_true(
 
   require replayed.is_replay_of(entries), roster.are_members(singers, replayed.roster.choir())
   require identity.are_resolved(entries, written, resolved), given.are_from(resolved, period)
-  require every piece in pieces {
-    if unicode.name_key(piece.title) returns key {
-      piece.evenings == programme.evenings_of(evenings, key)
-    }
-  }
+  require programme.are_pieces_of(pieces, evenings)
 
   claim is_true_list(entries, written, period, pieces, singers, given)
 

@@ -75,11 +75,7 @@ pub spec fn accounts_for_day(
 }
 
 pub proof fn day_is_accounted_for(evenings: [Evening], listed: [Piece], day: Date) {
-  require every piece in listed {
-    if unicode.name_key(piece.title) returns key {
-      piece.evenings == programme.evenings_of(evenings, key)
-    }
-  }
+  require programme.are_pieces_of(listed, evenings)
 
   claim if lacking_on(day, listed) returns named { accounts_for_day(evenings, listed, day, named) }
 }

@@ -83,7 +83,7 @@ proof fn former_singers_are_away(entries: [Entry], at: Int, name: Text) {
   require rulebook.all_fit(entries), 0 <= at <= entries.size
 
   spec choir = choir_above(entries, at)
-  claim (doubts.away_since(entries, at, name) is not none)
+  claim (register_notes.away_since(entries, at, name) is not none)
     == (choir.known.has(name) and rulebook.position(choir.members, name) is none)
 
   if at > 0 {

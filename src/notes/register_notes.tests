@@ -1,10 +1,10 @@
-import ./history { History }
-import ./register
+import ../history { History }
+import ../register
 
 // Returns the line and the doubt of each note, if these lines are all on one date.
-fn doubts_in(lines: [Str]) -> List<(Int, Doubt)> {
+fn doubts_in(lines: [Str]) -> List<(Int, Remark)> {
   entries = register.parse(lines.map(line => "2026-09-07 | {line}").join("\n"))
-  find(entries, Period {}, History.replay(entries).evenings).map(note => (note.line, note.doubt))
+  find(entries, Period {}, History.replay(entries).evenings).map(note => (note.line, note.remark))
 }
 
 test "a repeat names the first line that shares a section and a piece, which may be a repeat too" {

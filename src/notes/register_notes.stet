@@ -1,22 +1,12 @@
-// Finds the lines that may not say what the secretary meant. They're only pointed out, and count
-// as any other.
+// Finds the register's lines that may not say what the secretary meant. They're only pointed out.
 import time { Date }
 import unicode
-import ./eligibility
-import ./history { Evening }
-import ./period { Period }
-import ./programme
-import ./register { Entry, Section }
-import ./roster { SingerId }
-import ./rulings { Ruling }
-import ./unused { Unused }
-
-pub type Doubt =
-  | may_repeat(line: Int)
-  | former_singer(name: Text, left_at: Int)
-  | used_name(name: Text)
-
-pub data Note { line: Int, date: Date, doubt: Doubt }
+import ../eligibility
+import ../history { Evening }
+import ../period { Period }
+import ../programme
+import ../register { Entry, Section }
+import ./line_note { LineNote, Remark }
 
 // One section's practice of one piece on one day. `key` is that of the piece's title.
 data Practice { date: Date, section: Section, key: Text }
@@ -46,12 +36,18 @@ spec fn first_overlap(above: [Evening], evening: Evening) -> Int? {
 }
 
 // Each of the first `count` evenings has a note if it overlaps one above it, which names the first.
-spec fn repeat_notes(evenings: [Evening], count: Int) -> [Note] {
+spec fn repeat_notes(evenings: [Evening], count: Int) -> [LineNote] {
   evening = evenings.get(count - 1) else return []
   earlier = repeat_notes(evenings, count - 1)
   first = first_overlap(evenings[..count - 1], evening) else return earlier
-  earlier
-    + [Note { line: evening.line, date: evening.date, doubt: :may_repeat(evenings[first].line) }]
+  earlier + [
+    LineNote {
+      file: :register,
+      line: evening.line,
+      date: evening.date,
+      remark: :may_repeat(evenings[first].line),
+    },
+  ]
 }
 
 fn practices(evening: Evening) -> List<Practice> {
@@ -136,17 +132,17 @@ fn add_to_index(edit first_with: Map<Practice, Int>, evenings: [Evening], at: Si
 }
 
 // Notes each evening that shares a practice with one above it, and names the first of those.
-fn repeats(evenings: [Evening]) -> List<Note> {
+fn repeats(evenings: [Evening]) -> List<LineNote> {
   claim result == repeat_notes(evenings, evenings.size)
 
-  var notes = List<Note>(), first_with = Map<Practice, Int>()
+  var notes = List<LineNote>(), first_with = Map<Practice, Int>()
   for at, evening in evenings {
     // The index spares comparing each evening with every one above it.
     invariant is_index(first_with, evenings[..at])
 
     if add_to_index(edit first_with, evenings, at) is some(first) {
-      doubt = Doubt.may_repeat(evenings[first].line)
-      notes.push(Note { line: evening.line, date: evening.date, doubt })
+      remark = Remark.may_repeat(evenings[first].line)
+      notes.push(LineNote { file: :register, line: evening.line, date: evening.date, remark })
     }
   }
 
@@ -176,19 +172,19 @@ spec fn was_used(entries: [Entry], key: Text) -> Bool {
   }
 }
 
-spec fn join_doubt(entries: [Entry], at: Int) -> Doubt? {
+spec fn join_doubt(entries: [Entry], at: Int) -> Remark? {
   entry = entries.get(at) else return none
   :change(:join(name, _)) = entry.says else return none
   if away_since(entries, at, name) is some(line) { return :former_singer(name, line) }
   if was_used(entries[..at], unicode.name_key(name)) { :used_name(name) } else { none }
 }
 
-spec fn join_notes(entries: [Entry], count: Int, period: Period) -> [Note] {
+spec fn join_notes(entries: [Entry], count: Int, period: Period) -> [LineNote] {
   entry = entries.get(count - 1) else return []
   earlier = join_notes(entries, count - 1, period)
   doubt = join_doubt(entries, count - 1) else return earlier
   if period.has(entry.date) {
-    earlier + [Note { line: entry.line, date: entry.date, doubt }]
+    earlier + [LineNote { file: :register, line: entry.line, date: entry.date, remark: doubt }]
   } else {
     earlier
   }
@@ -206,24 +202,24 @@ fn Names.add(edit self, entry: Entry) {
   }
 }
 
-fn Names.doubt_about(self, entry: Entry) -> Doubt? {
+fn Names.doubt_about(self, entry: Entry) -> Remark? {
   :change(:join(name, _)) = entry.says else return none
   if @left_at.get(name) is some(line) { return :former_singer(name, line) }
   if @used.has(unicode.name_key(name)) { :used_name(name) } else { none }
 }
 
 // Notes each join in the period whose name anyone had above it, even before the period.
-fn doubtful_joins(entries: [Entry], period: Period) -> List<Note> {
+fn doubtful_joins(entries: [Entry], period: Period) -> List<LineNote> {
   claim result == join_notes(entries, entries.size, period)
 
-  var notes = List<Note>(), names = Names { left_at: Map(), used: Set() }
+  var notes = List<LineNote>(), names = Names { left_at: Map(), used: Set() }
   for at, entry in entries {
     invariant every name: Text { names.left_at.get(name) == away_since(entries, at, name) }
     invariant every key: Text { names.used.has(key) == was_used(entries[..at], key) }
     invariant notes == join_notes(entries, at, period)
 
     if period.has(entry.date) and names.doubt_about(entry) is some(doubt) {
-      notes.push(Note { line: entry.line, date: entry.date, doubt })
+      notes.push(LineNote { file: :register, line: entry.line, date: entry.date, remark: doubt })
     }
 
     names.add(entry)
@@ -232,9 +228,9 @@ fn doubtful_joins(entries: [Entry], period: Period) -> List<Note> {
   notes
 }
 
-// Returns the notes in the register's order. `entries` start at the top of the register, and
-// `evenings` are those in the period.
-pub fn find(entries: [Entry], period: Period, evenings: [Evening]) -> List<Note> {
+// Returns the lines worth checking, in the register's order. `entries` start at the top of the
+// register, and `evenings` are those in the period.
+pub fn find(entries: [Entry], period: Period, evenings: [Evening]) -> List<LineNote> {
   claim is_permutation(
     result,
     repeat_notes(evenings, evenings.size) + join_notes(entries, entries.size, period),
@@ -244,29 +240,10 @@ pub fn find(entries: [Entry], period: Period, evenings: [Evening]) -> List<Note>
   (repeats(evenings) + doubtful_joins(entries, period)).sorted_by(note => note.line)
 }
 
-// The make-up at `line` of the rulings has the date, singer and piece of the one at `first_line`.
-pub data RepeatedMakeup { line: Int, date: Date, first_line: Int }
-
-// Returns the repeats that take an absence, in the rulings' order. Those are the ones in the period
-// that aren't among `not_used`.
-pub fn repeated_makeups(
-  resolved: [Ruling<SingerId>],
-  period: Period,
-  not_used: [Unused],
-) -> List<RepeatedMakeup> {
-  unused_lines = Set.of(not_used.map(ruling => ruling.line))
-  var found = List<RepeatedMakeup>(), first_lines = Map<(Date, SingerId, Text), Int>()
-  for ruling in resolved {
-    :favour(id, :makeup(title)) = ruling.says else continue
-    key = (ruling.date, id, unicode.name_key(title))
-    if first_lines.get(key) is some(first_line) {
-      if period.has(ruling.date) and not unused_lines.has(ruling.line) {
-        found.push(RepeatedMakeup { line: ruling.line, date: ruling.date, first_line })
-      }
-    } else {
-      first_lines[key] = ruling.line
-    }
-  }
-
-  found
+// Notes each evening that has the wrong number of marks.
+pub fn miscounts(evenings: [Evening]) -> List<LineNote> {
+  evenings.filter(evening => evening.is_miscounted()).map(evening => {
+    remark = Remark.miscounted(evening.rehearsal.marks.size, evening.singers.size)
+    LineNote { file: :register, line: evening.line, date: evening.date, remark }
+  })
 }
