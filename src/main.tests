@@ -1,4 +1,4 @@
-// The command line, the refusals and what reaches the terminal. Other subjects are in tests/.
+// The command line, the refusals, what reaches the terminal, and memory. The rest is in tests/.
 import sim
 import server/scenarios { CommandResult, run_command, write_file }
 import ./tests/helpers { autumn, list_of, list_with, refused, three_glorias, with_tool }

@@ -6,9 +6,11 @@ import unicode
 import ./absences { Absence, Status }
 import ./eligibility { Limits, Standing }
 import ./history { Evening }
+import ./listing { Listing }
 import ./notes/line_note { LineNote }
 import ./notes/notes { Notes }
 import ./programme { Piece }
+import ./records { Records }
 import ./register { Section }
 import ./roster { Singer }
 import ./terms { Terms }
@@ -174,25 +176,18 @@ fn footnotes(evenings: [Evening], notes: Notes) -> Text {
     + "Checked {evenings.size.with_noun("evening")} against the old reader.\n"
 }
 
-// `evenings` have all passed the check against the old reader, as the last line says.
-pub fn concert_list(
-  evenings: [Evening],
-  pieces: [Piece],
-  singers: [Singer],
-  terms: Terms,
-  notes: Notes,
-) -> Text {
+pub fn concert_list(records: Records, listing: Listing, notes: Notes) -> Text {
   // Each piece's list is there in turn, for these singers and these terms, with nothing between.
   // The notes only come above and below them (rule 6).
-  spec lists = pieces.map(piece => piece_list(piece, singers, terms))
+  spec lists = listing.pieces.map(piece => piece_list(piece, listing.singers, listing.terms))
   claim result
-    == introduction(terms.usual, terms.dress, notes.not_at_dress)
+    == introduction(listing.terms.usual, listing.terms.dress, notes.not_at_dress)
       + "\n"
       + lists.join("\n")
       + "\n"
-      + footnotes(evenings, notes)
+      + footnotes(records.evenings, notes)
 
-  body = pieces.map(piece => piece_list(piece, singers, terms)).join("\n")
-  top = introduction(terms.usual, terms.dress, notes.not_at_dress)
-  "{top}\n{body}\n{footnotes(evenings, notes)}"
+  top = introduction(listing.terms.usual, listing.terms.dress, notes.not_at_dress)
+  body = listing.pieces.map(piece => piece_list(piece, listing.singers, listing.terms)).join("\n")
+  "{top}\n{body}\n{footnotes(records.evenings, notes)}"
 }
