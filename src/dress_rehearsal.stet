@@ -1,12 +1,10 @@
 // What `--dress` can never do. whole_register.stet proves that the list follows `judgement`, so
 // these hold of the list.
 import time { Date }
-import ./eligibility { Limits }
 import ./programme
 import ./register { Mark }
 import ./rulebook
 import ./ruling_book
-import ./rulings { Ruling }
 import ./whole_register { Question, judgement, own_section }
 
 // The entry at `at` is a rehearsal of the piece on this day.

@@ -43,7 +43,7 @@ pub fn Listing.new(concert: Concert, records: Records) -> Listing {
 
   usual = Limits { minimum: concert.minimum, percent: concert.percent }
   terms = Terms.new(usual, concert.dress, records.resolved, records.period)
-  Listing { pieces, singers: records.history.roster.singers(), terms }
+  Listing { pieces, singers: records.singers, terms }
 }
 
 fn check_dress(day: Date, records: Records) {

@@ -5,23 +5,26 @@ import ./history { Evening, History }
 import ./identity
 import ./period { Period }
 import ./register { Entry }
-import ./roster { SingerId }
+import ./roster { Singer, SingerId }
 import ./rulings { Ruling }
 
-// `entries`, `written` and `resolved` run from the top of their files to the period's end, and
-// `evenings` are those in the period. Only `read` makes these, so the old reader has agreed.
+// `entries`, `resolved` and `written` run from the top of their files to the period's end.
+// `evenings` are those in the period, and `singers` is the roster at its end. Only `read` makes
+// these, so the old reader has agreed.
 pub type Records {
   pub readonly period: Period,
   pub readonly entries: List<Entry>,
-  pub readonly history: History,
   pub readonly evenings: List<Evening>,
-  pub readonly written: List<Ruling<Text>>,
+  pub readonly singers: List<Singer>,
   pub readonly resolved: List<Ruling<SingerId>>,
   pub readonly first_ignored_entry: Entry?,
   pub readonly first_ignored_ruling: Ruling<Text>?,
+  pub readonly history: ProofOnly<History>,
+  pub readonly written: ProofOnly<List<Ruling<Text>>>,
 }
   claim @history.is_replay_of(@entries)
   claim @evenings == @history.evenings.filter(evening => @period.has(evening.date))
+  claim roster.are_members(@singers, @history.roster.choir())
   claim identity.are_resolved(@entries, @written, @resolved)
 
 // These are the two texts' lines up to the period's end. No line is ignored in silence: the rest of
@@ -61,11 +64,12 @@ pub fn Records.read(register_text: Str, rulings_text: Str, period: Period) -> Re
   Records {
     period,
     entries,
-    history,
     evenings,
-    written,
+    singers: history.roster.singers(),
     resolved,
     first_ignored_entry,
     first_ignored_ruling,
+    history: proof_only(history),
+    written: proof_only(written),
   }
 }

@@ -1,7 +1,6 @@
 // Finds the register's lines that may not say what the secretary meant. They're only pointed out.
 import time { Date }
 import unicode
-import ../eligibility
 import ../history { Evening }
 import ../period { Period }
 import ../programme

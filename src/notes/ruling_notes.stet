@@ -5,7 +5,6 @@ import time { Date }
 import unicode
 import ../absences { Absence }
 import ../attendance
-import ../eligibility
 import ../history { Evening }
 import ../period { Period }
 import ../programme { Piece }
