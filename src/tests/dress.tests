@@ -61,7 +61,7 @@ test "--dress takes a date, is only for list, and is in the help" with scenarios
 
 // --- Whom it bars ---
 
-test "README.md's example of a dress rehearsal" with scenarios {
+test "a singer who reaches both limits is still barred by the dress rehearsal" with scenarios {
   with_tool(() => {
     expect run_command("list autumn --dress 2026-10-05 --piece 'Ave verum'") == printed("""
       To sing a piece: at least 2 rehearsals of it, and 75% of those called to.

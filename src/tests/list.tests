@@ -2,6 +2,28 @@
 import server/scenarios { run_command, write_file }
 import ./helpers { last_row, list_of, on_one_day, printed, refused, with_tool }
 
+test "README.md's example" with scenarios {
+  with_tool(() => {
+    expect run_command("list autumn --concert 2026-10-17 --piece Gloria") == printed("""
+      To sing a piece: at least 2 rehearsals of it, and 75% of those called to.
+
+      Gloria: 2 of 5 may sing
+        yes  soprano  Eve Novak  attended 2 of 2; not called to 1
+        no   alto     Bea Ortiz  attended 1 of 2, needs at least 2; missed 2026-10-05; not called to 1
+        yes  alto     Ann Park   attended 2 of 2; not called to 1
+        no   tenor    Finn Berg  attended 1 of 1, needs at least 2; not in the choir for 2
+        no   bass     Dev Rao    attended 2 of 3, below 75%; missed 2026-09-07
+
+      Also rehearsed: Ave verum
+
+      Not counted for or against anyone:
+        2026-09-28 (line 12): 4 marks for 5 singers
+
+      Checked 6 evenings against the old reader.
+      """)
+  })
+}
+
 test "the list gives a reason for each singer and piece" with scenarios {
   with_tool(() => {
     expect run_command("list autumn") == printed("""

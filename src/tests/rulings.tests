@@ -6,7 +6,7 @@ const autumn_rulings: [u8] = embed "../../examples/autumn.rulings"
 
 // --- What each kind does ---
 
-test "README.md's example of rulings" with scenarios {
+test "the example rulings each win or cost a place, or are pointed out" with scenarios {
   with_tool(() => {
     expect list_with(autumn.utf8_lossy(), autumn_rulings.utf8_lossy()) == printed("""
       To sing a piece: at least 2 rehearsals of it, and 75% of those called to.
