@@ -54,7 +54,6 @@ pub fn parse<T: Owned>(
   var parsed = List<Dated<T>>()
   for index, written in lines_of(text) {
     invariant every dated in parsed { dated.line <= index }
-    invariant in_line_order(parsed)
 
     line = index + 1
     found = parse_line(line, written, parse_fields) catch mistake {

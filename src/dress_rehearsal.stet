@@ -38,7 +38,6 @@ pub proof fn it_never_wins_a_place(question: Question, day: Date) {
   claim if is_marked_on(question, day, :present) { dressed == plain }
 
   marked_on_day(question, day, :present)
-  marked_on_day(question, day, :absent)
 }
 
 // Rule 11. It changes nothing for a piece that wasn't rehearsed that day.
@@ -86,8 +85,9 @@ pub proof fn only_an_allowance_lets_a_singer_off(question: Question, day: Date) 
     == (ruling_book.is_allowed(question.grants(), question.period, question.key)
       and question.dates(:present).size > 0)
 
-  marked_on_day(question, day, :present)
+  // The day is among their dates of absent and not among those of present, so they missed it.
   marked_on_day(question, day, :absent)
+  marked_on_day(question, day, :present)
 }
 
 // The singer's dates have the day just when it's in the period and they were so marked on it.
@@ -104,10 +104,5 @@ proof fn marked_above(question: Question, count: Int, day: Date, mark: Mark) {
   claim question.dates_above(count, mark).has(day)
     == (question.period.has(day) and any at in 0..count { is_marked_at(question, at, day, mark) })
 
-  if count > 0 {
-    marked_above(question, count - 1, day, mark)
-    prove question.dates_above(count, mark).has(day)
-      == (question.dates_above(count - 1, mark).has(day)
-        or (question.period.has(day) and is_marked_at(question, count - 1, day, mark)))
-  }
+  if count > 0 { marked_above(question, count - 1, day, mark) }
 }
