@@ -32,7 +32,7 @@ These are the ones that neither SPEC.md nor README.md gives.
 - When the writer reports an error, such as a full disk, it has added nothing, so it's safe to try again. After a power cut, look at the last line.
 
 ### Pieces
-- Pieces are listed in the order of `--piece`, or else of their first rehearsal, and spelled as they first were in the dates. "Also rehearsed" has the order and spelling of a list without `--piece`.
+- Pieces are listed in the order of `--piece`, or else of their first rehearsal, and spelled as they first were in the dates. "Also rehearsed" has the order and spelling of a list without `--piece`, and the pieces that the dress day lacks have those of their headings.
 - A `--piece` that wasn't rehearsed in the dates is refused. One that's given twice is listed twice, but named only once as lacking on the dress day. Any other option that's given twice is refused, even with the same value.
 - A piece that's named twice in a rehearsal counts once.
 - A piece that was rehearsed only on evenings with the wrong number of marks is listed, and nobody may sing it.
@@ -43,7 +43,7 @@ These are the ones that neither SPEC.md nor README.md gives.
 - Make-ups apply in the file's order, after all excuses.
 - The mark of present that a make-up or an allowance needs has to be in the dates, and may be later than the ruling.
 - A singer missed a piece's dress rehearsal if, on the day of `--dress`, they have a counted mark of absent for that piece and none of present. That day's rehearsals, and any after it, also count as ordinary ones.
-- `--dress` needs a rehearsal on its day, in the dates. Any will do, even one with no pieces, none of the listed ones or the wrong number of marks. One section's rehearsal of a piece keeps it from being named as lacking.
+- `--dress` needs a rehearsal on its day, in the dates, or the exit code is 2. Any will do, even one with no pieces, none of the listed ones or the wrong number of marks. One section's rehearsal of a piece keeps it from being named as lacking.
 
 ### Notes
 - "Worth checking" and "Rulings not used" cover the lines in the dates, whatever `--piece` says and even if the singer has left. Their rows are in the files' order, with the register's first.

@@ -104,7 +104,7 @@ These come under **Rulings not used**, whose line numbers are those of the rulin
 ## Known limits
 - A wrong mark gets no note, and nor does an evening or a make-up that's entered again under another date.
 - A change that you put in by hand above a rehearsal can give its marks to other singers, with no note, if their number is still right.
-- An allowance never runs out unless it's dated before `--since`, and then it's dropped with no note of its own, as one after `--concert` is.
+- An allowance never runs out unless it's dated before `--since`, and one that's outside the dates is dropped without a row in "Rulings not used".
 - A singer who comes back under a misspelled name starts again with no marks, and with no note.
 - Turkish capitals make another piece, as with "Işık" and "IŞIK", and so does a curly apostrophe in place of a straight one.
 - Titles that differ only by "ß" and "ss" are one piece.
@@ -121,7 +121,7 @@ These come under **Rulings not used**, whose line numbers are those of the rulin
 - A singer has just the marks at the positions that they held, under any name and in any section. None counts from before they joined, from time away, from another section's rehearsal or from an evening with the wrong number of marks.
 - Each listed piece has a row for each singer on the concert's roster. It says "yes" exactly when they reach both limits and didn't miss the dress rehearsal, or else have an allowance. Nobody gets a yes without a counted mark of present.
 - A ruling about a singer follows them, and changes nobody else's verdict. An excuse, a make-up or an allowance never costs anyone their place, and `--dress` never wins anyone theirs.
-- The notes change no verdict. They name just the rehearsed pieces that aren't listed, the listed ones that the dress day lacks, the register's lines worth checking and each file's first ignored line.
+- The notes change no verdict. Four kinds are found exactly: the rehearsed pieces that aren't listed, the listed ones that the dress day lacks, the register's lines worth checking and each file's first ignored line.
 - Only blank lines and comments are skipped. There's no list if a file is out of date order, or if a change or a ruling up to the concert doesn't fit the roster.
 
 The proofs assume that the program doesn't panic or run out of memory, and they don't show that a good register gets a list.
@@ -129,7 +129,7 @@ The proofs assume that the program doesn't panic or run out of memory, and they 
 **On every run,** the old reader has to find the same rehearsals from `--since` to `--concert`, with the same pieces, marks and singers in each position. It's proved that no list is printed otherwise. That reader knows nothing of rulings or verdicts.
 
 **These are only tested:**
-- Reading the command line and the fields, and telling which spellings are the same name or title.
+- Reading the command line and the fields, which file is read as which, and which spellings are the same name or title.
 - The list's layout and wording, including the numbers and dates in a reason, and the order and spelling of titles.
 - "Not counted", "Rulings not used" and the notes on repeated make-ups.
 - What `evening` shows, the error messages, the exit codes, the use of memory and all of the Python.

@@ -6,6 +6,7 @@ import ./identity
 import ./period { Period }
 import ./register { Entry }
 import ./roster { Singer, SingerId }
+import ./ruling_book
 import ./rulings { Ruling }
 
 // `entries`, `resolved` and `written` run from the top of their files to the period's end.
@@ -25,6 +26,7 @@ pub type Records {
   claim @history.is_replay_of(@entries)
   claim @evenings == @history.evenings.filter(evening => @period.has(evening.date))
   claim roster.are_members(@singers, @history.roster.choir())
+  claim every ruling in @written { ruling_book.fits(@entries, ruling) }
   claim identity.are_resolved(@entries, @written, @resolved)
 
 // These are the two texts' lines up to the period's end. No line is ignored in silence: the rest of
